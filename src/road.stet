@@ -1,0 +1,95 @@
+// The road as a tree of distance markers, apart from how it's drawn.
+import ./numbers { Distance }
+
+// Markers are numbered from the entrance outward. A marker's number also stands for the stretch of
+// road that leads up to it.
+pub const entrance: Size = 0
+
+pub data Marker {
+  distance: Distance,
+  previous: Size,           // The next marker on the way out. The entrance has itself here.
+  onward: List<Size> = [],  // The first marker of each branch that goes on from here.
+  has_driveway: Bool = false,
+}
+
+// A home, and the marker where its driveway meets the road.
+pub data Home { name: Text, marker: Size }
+
+pub type Road { pub readonly markers: List<Marker>, pub readonly homes: List<Home> }
+  claim @markers.size > 0 and @markers[entrance].distance == 0 and @markers[entrance].previous == 0
+  claim every home in @homes { home.marker < @markers.size }
+  claim every at in 1..@markers.size { @markers[at].previous < at }
+  // Distances never decrease away from the entrance.
+  claim every at in 1..@markers.size {
+    @markers[@markers[at].previous].distance <= @markers[at].distance
+  }
+
+pub data DecreasingMarker {}
+
+pub fn Road.new() -> Road {
+  Road { markers: [Marker { distance: 0, previous: entrance }], homes: [] }
+}
+
+pub fn Road.distance(self, marker: Size) -> Distance { @markers[marker].distance }
+pub fn Road.previous(self, marker: Size) -> Size { @markers[marker].previous }
+
+// Adds a marker beyond `previous`, and returns its number.
+pub fn Road.add_marker(edit self, previous: Size, distance: Distance) -> Size {
+  require previous < @markers.size
+  claim fails == (distance < (old self).distance(previous))
+  claim if succeeds {
+    @distance(result) == distance and @previous(result) == previous
+  }
+
+  if distance < @distance(previous) { fail DecreasingMarker {} }
+  added = @markers.size
+  @markers[previous].onward.push(added)
+  @markers.push(Marker { distance, previous })
+  added
+}
+
+pub fn Road.add_home(edit self, name: Str, marker: Size) {
+  require marker < @markers.size
+
+  @markers[marker].has_driveway = true
+  @homes.push(Home { name, marker })
+}
+
+// Whether there's a driveway or a fork at this marker.
+pub fn Road.is_junction(self, marker: Size) -> Bool {
+  @markers[marker].has_driveway or @markers[marker].onward.size > 1
+}
+
+// Whether someone who drives from `start` to the entrance is ever at `marker`.
+pub spec fn Road.way_out_passes(self, start: Int, marker: Int) -> Bool {
+  decreases max(start, 0)
+
+  if start == marker { return true }
+  0 < start < @markers.size and @way_out_passes(@previous(start), marker)
+}
+
+// Says for each home whether its way out passes this marker.
+pub fn Road.homes_beyond(self, marker: Size) -> List<Bool> {
+  claim result.size == @homes.size
+  claim every at, home in @homes { result[at] == @way_out_passes(home.marker, marker) }
+
+  var is_beyond = List<Bool>()
+  for at, each_marker in @markers {
+    invariant is_beyond.size == at
+    invariant every done in 0..at { is_beyond[done] == @way_out_passes(done, marker) }
+
+    is_beyond.push(at == marker or (at != entrance and is_beyond[each_marker.previous]))
+  }
+
+  @homes.map(home => is_beyond[home.marker])
+}
+
+// Returns the last marker that the ways in to `a` and to `b` have in common.
+pub fn Road.parting(self, a: Size, b: Size) -> Size {
+  var left = a, right = b
+  while left != right {
+    if left > right { left = @previous(left) } else { right = @previous(right) }
+  }
+
+  left
+}
