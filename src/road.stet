@@ -68,6 +68,15 @@ pub spec fn Road.way_out_passes(self, start: Int, marker: Int) -> Bool {
   0 < start < @markers.size and @way_out_passes(@previous(start), marker)
 }
 
+pub proof fn way_out_goes_on(road: Road, start: Size, marker: Size) {
+  require start < road.markers.size and road.way_out_passes(start, marker)
+  claim marker <= start and road.distance(marker) <= road.distance(start)
+  claim road.way_out_passes(start, road.previous(marker))
+  decreases start
+
+  if start != marker { way_out_goes_on(road, road.previous(start), marker) }
+}
+
 // Says for each home whether its way out passes this marker.
 pub fn Road.homes_beyond(self, marker: Size) -> List<Bool> {
   claim result.size == @homes.size
