@@ -1,0 +1,137 @@
+// Divides a repair bill among the homes whose way out crosses the work.
+import ./numbers { Usd }
+import ./pieces { Stretch, cut }
+import ./road { Road, way_out_goes_on }
+import ./shares { cents_in, share_equally }
+
+// The stretches shouldn't overlap, or the road that they have in common would count twice.
+pub data Repair { name: Text, amount: Usd, stretches: List<Stretch> }
+  where amount >= 0 and stretches.size > 0
+
+// `shares` has an entry for each of the road's homes, which is none if it doesn't use the piece.
+pub data Piece { stretch: Stretch, cost: Usd, shares: List<Usd?> }
+
+// `owed` has what each of the road's homes pays for the whole repair.
+pub data Bill { repair: Repair, pieces: List<Piece>, owed: List<Usd> }
+
+// Part of a repair that no home lies beyond, so that nobody can be asked to pay for it.
+pub data Unused { stretch: Stretch }
+
+pub fn Piece.user_count(self) -> Size { @shares.count(share => share is not none) }
+
+spec fn Piece.cents_from(self, home: Int) -> Int {
+  if @shares.get(home) is some(some(share)) { share.units } else { 0 }
+}
+
+// The homes whose way out crosses the piece pay for all of it, and nobody else pays.
+spec fn Piece.is_paid_by_its_users(self, road: Road) -> Bool {
+  @shares.size == road.homes.size
+    and cents_in(@shares) == @cost.units
+    and every at, home in road.homes {
+      (@shares[at] is not none) == road.way_out_passes(home.marker, @stretch.toward)
+    }
+}
+
+spec fn Piece.is_shared_equally(self) -> Bool {
+  every a in @shares {
+    every b in @shares {
+      if a is some(mine) and b is some(yours) { 0 <= mine.units <= yours.units + 1 }
+    }
+  }
+}
+
+spec fn Piece.ends_by_every_payers_driveway(self, road: Road) -> Bool {
+  every at, home in road.homes {
+    if @cents_from(at) != 0 { @stretch.to <= road.distance(home.marker) }
+  }
+}
+
+spec fn Repair.includes(self, part: Stretch, road: Road) -> Bool {
+  part.is_on(road) and any whole in @stretches { part.is_part_of(whole, road) }
+}
+
+// Returns the pieces of a repair, from the entrance outward.
+fn cut_repair(road: Road, repair: Repair) -> List<Stretch> {
+  require repair.stretches.all(stretch => stretch.is_on(road))
+  claim result.size > 0
+  claim every part in result { repair.includes(part, road) }
+
+  var parts = List<Stretch>()
+  for stretch in repair.stretches { parts.append(cut(road, stretch)) }
+  parts.sorted_by(part => (part.from, part.toward))
+}
+
+fn share_piece(road: Road, stretch: Stretch, cost: Usd, edit odd_cents: [Int]) -> Piece {
+  require stretch.is_on(road) and cost >= 0 and odd_cents.size == road.homes.size
+  claim fails == not road.homes.any(home => road.way_out_passes(home.marker, stretch.toward))
+  claim if succeeds { result.stretch == stretch and result.cost == cost }
+  claim if succeeds {
+    result.is_paid_by_its_users(road) and result.is_shared_equally()
+  }
+
+  claim if succeeds { result.ends_by_every_payers_driveway(road) }
+
+  is_user = road.homes_beyond(stretch.toward)
+  if not is_user.has(true) { fail Unused { stretch } }
+  prove every home in road.homes {
+    if road.way_out_passes(home.marker, stretch.toward) { stretch.to <= road.distance(home.marker) }
+  } by {
+    if road.way_out_passes(home.marker, stretch.toward) {
+      way_out_goes_on(road, home.marker, stretch.toward)
+    }
+  }
+
+  Piece { stretch, cost, shares: share_equally(cost, is_user, edit odd_cents) }
+}
+
+fn add_shares(edit owed: [Usd], piece: Piece) {
+  require owed.size == piece.shares.size
+  claim owed.sum(it => it.units) == (old owed).sum(it => it.units) + cents_in(piece.shares)
+  claim every home, total in owed {
+    total.units == (old owed)[home].units + piece.cents_from(home)
+  }
+
+  for home, share in piece.shares {
+    if share is some(amount) { owed[home] += amount }
+  }
+}
+
+pub fn divide(road: Road, repair: Repair) -> Bill {
+  require repair.stretches.all(stretch => stretch.is_on(road))
+  claim if succeeds {
+    result.repair == repair and result.owed.size == road.homes.size
+  }
+
+  // The households' shares add up to the bill, to the cent.
+  claim if succeeds { result.owed.sum(it => it.units) == repair.amount.units }
+
+  // A household owes its shares of the pieces, and nothing more.
+  claim if succeeds {
+    every home, total in result.owed {
+      total.units == result.pieces.sum(piece => piece.cents_from(home))
+    }
+  }
+
+  claim if succeeds {
+    every piece in result.pieces {
+      repair.includes(piece.stretch, road)
+        and piece.is_paid_by_its_users(road)
+        and piece.is_shared_equally()
+        and piece.ends_by_every_payers_driveway(road)
+    }
+  }
+
+  stretches = cut_repair(road, repair)
+  costs = repair.amount.split_by_weights(stretches.map(stretch => stretch.length().units))
+    else panic("a repair has a piece, and a piece has a length")
+
+  var pieces = List<Piece>()
+  var owed = List.filled(road.homes.size, Usd(0)), odd_cents = List.filled(road.homes.size, 0)
+  for at, stretch in stretches {
+    piece = share_piece(road, stretch, costs[at], edit odd_cents)
+    add_shares(edit owed, piece)
+    pieces.push(piece)
+  }
+
+  Bill { repair, pieces, owed }
+}
