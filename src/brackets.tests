@@ -1,0 +1,75 @@
+import ./sketch { read_sketch }
+import ./trace { trace_road }
+
+// Says where each bracket's work is, or else what the problem is.
+fn located(rows: [Str]) -> Text {
+  sketch = read_sketch(rows.join("\n"))
+  layout = trace_road(sketch)
+  brackets = read_brackets(sketch, layout) catch e { return e.message }
+  places = brackets.map(bracket => {
+    toward = distance_text(layout.road.distance(bracket.stretch.toward))
+    "{bracket.name} {span_text(bracket.stretch.from, bracket.stretch.to)} toward {toward}"
+  })
+
+  places.join("; ")
+}
+
+// Writes one text above a forked road, one under its far branch, and one beside its side branch.
+fn on_fork(above: Str = "", under: Str = "", beside: Str = "") -> Text {
+  located([
+    above,
+    `ENTRANCE-------------300----------450----------600..(Diaz)`,
+    "                      |{under}",
+    `                      |`,
+    "                      |{beside}",
+    `                     420..(Chen)`,
+  ])
+}
+
+test "a bracket's wording" {
+  at = Position { row: 0, column: 0 }
+  expect read_wording("Route 9  gravel 0.5-1,200 $1,200.50", at)
+    == Wording { name: "Route 9 gravel", from: 0.5, to: 1200, amount: 1200.50 }
+  expect read_wording("Gravel 1-2", at) == Wording { name: "Gravel", from: 1, to: 2, amount: none }
+}
+
+test "wording that can't be read is refused" {
+  bracket = each("[]", "[$5]", "[1-2 $5]", "[A $5]", "[A 1-2 5]", "[A 1-x $5]", "[A $5 1-2 x]")
+  expect on_fork(bracket).starts_with("write a repair like this")
+  expect on_fork("[A 1-2 $1.5]").starts_with("can't read $1.5 as an amount")
+  expect on_fork(each("[A 2-1 $5]", "[A 2-2 $5]")).starts_with("a repair runs from a smaller")
+}
+
+test "the side that a bracket is on picks the branch" {
+  expect on_fork(under: "   [A 100-400]") == "A 100-400 toward 450"
+  expect on_fork(beside: each("[A 100-400]", " [A 100-400]")) == "A 100-400 toward 420"
+  expect located([`ENTRANCE--+`, `          |`, `  [A 1-2] |`, `          9..(B)`])
+    == "A 1-2 toward 9"
+}
+
+test "the work may go on past the markers that the bracket is between" {
+  expect on_fork(under: "   [A 0-600]") == "A 0-600 toward 600"
+  expect on_fork("         [A 0-300]") == "A 0-300 toward 300"
+}
+
+test "a long bracket may reach past a fork" {
+  expect on_fork("            [Long name 0-300]") == "Long name 0-300 toward 300"
+  expect on_fork("            [Long name 0-301]") == "Long name 0-301 toward 450"
+}
+
+test "brackets can be stacked" {
+  expect on_fork("         [A 0-10]\n         [B 5-20]") == "A 0-10 toward 300; B 5-20 toward 300"
+}
+
+test "a bracket is refused unless its road is certain" {
+  expect on_fork("         [A 0-400]").starts_with("the road forks at 300;")
+  expect on_fork(under: " [A 300-400]").starts_with("this bracket is beside two branches")
+  expect on_fork(beside: "  [A 300-400]").starts_with("put this bracket right beside the road")
+  expect on_fork(beside: "[A 0-300]") == "this bracket says 0-300, but it's beside 300-420"
+  expect on_fork(beside: "[A 0-421]") == "this repair runs to 421, but its branch ends at 420"
+}
+
+test "a driveway isn't part of the road" {
+  expect located([`             [A 0-5]`, `ENTRANCE--5-----------(B)`])
+    .starts_with("put this bracket right beside the road")
+}
