@@ -1,0 +1,78 @@
+// Works out what everyone owes, from the text of a sketch.
+import unicode
+import ./bills { Bill, Repair, Unused, divide }
+import ./brackets { Bracket, read_brackets }
+import ./numbers { Usd, distance_text }
+import ./road { Road }
+import ./sketch { Sketch, problem, read_sketch }
+import ./trace { Layout, trace_road }
+
+// `total` is the sum of the bills. It fits in a Usd, so any household's sum does too.
+pub data Accounts { sketch: Sketch, layout: Layout, bills: List<Bill>, total: Usd }
+
+pub fn Accounts.owed_by(self, home: Size) -> Usd { @bills.sum(bill => bill.owed[home]) }
+
+// Brackets with the same name are one repair. The repairs are in reading order.
+fn group_by_name(take brackets: List<Bracket>) -> List<List<Bracket>> {
+  var groups = Map<Text, List<Bracket>>()
+  for bracket in take brackets {
+    groups.get_or_insert(unicode.name_key(bracket.name), []).push(bracket)
+  }
+
+  groups.values()
+}
+
+// An amount that's written twice could be one bill or two, so it's refused.
+fn amount_of(group: [Bracket]) -> Usd {
+  priced = group.filter(bracket => bracket.amount is not none)
+  if priced is [first, second, ..] {
+    fail problem(
+      second.at,
+      "{first.name} already has an amount, at {first.at.text()}; "
+        + "write it once for one bill, or use another name for a second bill",
+    )
+  }
+
+  priced.first()?.amount
+    else fail problem(group[0].at, "{group[0].name} needs an amount, such as $1,200.00")
+}
+
+fn check_no_overlap(road: Road, group: [Bracket]) {
+  for index, bracket in group {
+    if group[..index].first_where(it => it.stretch.overlaps(bracket.stretch, road)) is some(other) {
+      fail problem(
+        bracket.at,
+        "some of this road is already in the bracket for {other.name} at {other.at.text()}",
+      )
+    }
+  }
+}
+
+fn bill_for(road: Road, group: [Bracket]) -> Bill {
+  check_no_overlap(road, group)
+  stretches = group.map(bracket => bracket.stretch)
+  repair = Repair { name: group[0].name, amount: amount_of(group), stretches }
+  divide(road, repair) catch Unused { stretch } {
+    bracket = group.first_where(it => it.stretch.overlaps(stretch, road))
+      else panic("a piece is part of one of its repair's brackets")
+    fail problem(
+      bracket.at,
+      "no home's way out crosses {distance_text(stretch.from)}-{distance_text(stretch.to)}, "
+        + "so nobody can be charged for that part of {bracket.name}",
+    )
+  }
+}
+
+pub fn read_accounts(text: Str) -> Accounts {
+  sketch = read_sketch(text)
+  layout = trace_road(sketch)
+  var bills = List<Bill>(), total = Usd(0)
+  for group in group_by_name(read_brackets(sketch, layout)) {
+    bill = bill_for(layout.road, group)
+    total = total.checked_add(bill.repair.amount)
+      else fail problem(group[0].at, "with this one, the bills are too large to add up")
+    bills.push(bill)
+  }
+
+  Accounts { sketch, layout, bills, total }
+}
