@@ -19,6 +19,10 @@ pub data Unused { stretch: Stretch }
 
 pub fn Piece.user_count(self) -> Size { @shares.count(share => share is not none) }
 
+pub fn Bill.is_shared_by(self, home: Size) -> Bool {
+  @pieces.any(piece => piece.shares[home] is not none)
+}
+
 spec fn Piece.cents_from(self, home: Int) -> Int {
   if @shares.get(home) is some(some(share)) { share.units } else { 0 }
 }

@@ -1,0 +1,69 @@
+// The overview for the whole road: how each bill is cut and shared, and what each home owes.
+import unicode
+import ./accounts { Accounts }
+import ./bills { Bill, Piece }
+import ./numbers { Usd, distance_text, money_text }
+import ./road { Road }
+
+const most_names_listed = 5
+
+pub fn heading(title: Str) -> Text { "{title}\n{"=".repeat(unicode.display_width(title))}\n" }
+
+pub fn indented_table(rows: [List<Text>], alignments: [unicode.Align]) -> Text {
+  unicode.format_table(rows, alignments).lines().map(line => "  {line}\n").join("")
+}
+
+pub const piece_titles: List<Text> = ["From", "To", "Length", "Cost"]
+
+pub fn piece_cells(piece: Piece) -> List<Text> {
+  stretch = piece.stretch
+  [
+    distance_text(stretch.from),
+    distance_text(stretch.to),
+    distance_text(stretch.length()),
+    money_text(piece.cost),
+  ]
+}
+
+// The names also tell apart two pieces that are at the same distances on different branches.
+fn user_names(road: Road, piece: Piece) -> Text {
+  var names = List<Str>()
+  for at, home in road.homes {
+    if piece.shares[at] is not none { names.push(home.name) }
+  }
+
+  listed = names.first_items(most_names_listed).join(", ")
+  if names.size <= most_names_listed { return listed }
+  "{listed} and {(names.size - most_names_listed).with_commas()} more"
+}
+
+fn bill_summary(road: Road, bill: Bill) -> Text {
+  var pieces: List<List<Text>> = [piece_titles + ["Shared by"]]
+  for piece in bill.pieces { pieces.push(piece_cells(piece) + [user_names(road, piece)]) }
+
+  var shares: List<List<Text>> = [["Home", "Share"]]
+  for at, home in road.homes {
+    if bill.is_shared_by(at) { shares.push([home.name, money_text(bill.owed[at])]) }
+  }
+
+  [
+    heading("{bill.repair.name}: {money_text(bill.repair.amount)}"),
+    indented_table(pieces, [:right, :right, :right, :right]),
+    "\n",
+    indented_table(shares, [:left, :right]),
+  ].join("")
+}
+
+fn totals(accounts: Accounts) -> Text {
+  var rows: List<List<Text>> = [["Home", "Owes"]]
+  for at, home in accounts.layout.road.homes {
+    rows.push([home.name, money_text(accounts.owed_by(at))])
+  }
+
+  heading("All repairs: {money_text(accounts.total)}") + indented_table(rows, [:left, :right])
+}
+
+pub fn summary(accounts: Accounts) -> Text {
+  bills = accounts.bills.map(bill => bill_summary(accounts.layout.road, bill))
+  (bills + [totals(accounts)]).join("\n")
+}
