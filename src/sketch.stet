@@ -25,7 +25,7 @@ pub table Stroke | symbol: u8 | axis: Axis  | is_dotted: Bool {
 
 pub type Meaning = entrance | marker(Distance) | home(Text) | bracket(Text) | note
 
-pub data Label { at: Position, width: Size, meaning: Meaning }
+pub data Label { at: Position, text: Text, width: Size, meaning: Meaning }
 
 // Each cell that a label covers holds the label's index.
 pub type Cell = blank | stroke(Stroke) | corner | label(Size)
@@ -131,7 +131,7 @@ fn Sketch.add_line(edit self, line: Str) {
     (token, meaning) = read_label(line[offset..], at)
     width = unicode.display_width(token)
     cells.grow_by(width, :label(@labels.size))
-    @labels.push(Label { at, width, meaning })
+    @labels.push(Label { at, text: token, width, meaning })
     offset += token.size
   }
 
