@@ -1,11 +1,13 @@
-// road-costs SKETCH
+// road-costs SKETCH [--home NAME]
 //
 // Exits with 1 if the sketch is refused, 2 for a wrong command line or a file that can't be read,
 // and 3 if output was lost.
 import cli
 import io
-import ./accounts { read_accounts }
+import unicode
+import ./accounts { Accounts, read_accounts }
 import ./sketch { Problem, plain_lines }
+import ./statements { statement }
 import ./summary { summary }
 
 const program = "road-costs"
@@ -17,9 +19,10 @@ const program = "road-costs"
 // ENTRANCE-----200---------500...(Brook)
 data Options {
   sketch: cli.FileOrDash,  // a text file, or - for standard input
+  home: Text?,             // print only this household's statement
 }
 
-Options is cli.Cli { sketch as "SKETCH" }
+Options is cli.Cli { sketch as "SKETCH", home as "--home NAME" }
 
 fn stop(exit_code: u8, message: Str) -> u8 {
   io.print_error("{program}: {message}")
@@ -32,14 +35,31 @@ fn explain(problem: Problem, text: Str) -> Text {
   "{at.text()}: {problem.message}\n  {plain_lines(text)[at.row]}\n  {" ".repeat(at.column)}^"
 }
 
+// Each statement repeats the sketch, so they're printed one at a time and not gathered in memory.
+fn print_report(accounts: Accounts, only_home: Size?) {
+  io.with_stdout(print => {
+    if only_home is some(home) { return print(statement(accounts, home)) }
+    print(summary(accounts))
+    for home in 0..accounts.layout.road.homes.size { print("\n\n" + statement(accounts, home)) }
+  })
+}
+
 fn main() -> u8 {
   options = cli.read<Options>(program) catch e { return cli.report(e) }
   bytes = io.reader_or_stdin(options.sketch.path()).read_all() catch e { return stop(2, "{e}") }
   text = bytes.utf8() else return stop(1, "the sketch has to be saved as plain text, in UTF-8")
   accounts = read_accounts(text) catch problem { return stop(1, explain(problem, text)) }
-  io.with_stdout(print => print(summary(accounts))) catch e {
-    return stop(3, "the output is incomplete: {e}")
+
+  var only_home: Size? = none
+  if options.home is some(name) {
+    homes = accounts.layout.road.homes
+    only_home = homes.find_where(home => unicode.name_key(home.name) == unicode.name_key(name))
+    if only_home is none {
+      return stop(2, "no home is called {name}; there's {homes.map(home => home.name).join(", ")}")
+    }
   }
+
+  print_report(accounts, only_home) catch e { return stop(3, "the output is incomplete: {e}") }
 
   0
 }

@@ -19,6 +19,18 @@ test "the example, from a file and from standard input" with scenarios {
   })
 }
 
+test "--home prints one statement, whatever the case of the name" with scenarios {
+  with_tool(() => {
+    statements = alder_lane_report.utf8_lossy().split_text("\n\n\n").map(part => "{part}\n")
+    expect statements[3].starts_with("Statement for Chen")
+    expect run_command("lane.txt --home chen") == CommandResult { stdout: statements[3] }
+    expect run_command("lane.txt --home Cheng") == CommandResult {
+      exit_code: 2,
+      stderr: "road-costs: no home is called Cheng; there's Ames, Brook, Chen, Evans, Diaz\n",
+    }
+  })
+}
+
 test "a marker that decreases stops the calculation, and is pointed at" with scenarios {
   stderr = """
     road-costs: line 2, column 16: marker 90 comes after 100, but distances can't decrease away from the entrance

@@ -1,0 +1,32 @@
+// A household's statement: what it owes for each piece of each repair, and its route.
+import ./accounts { Accounts }
+import ./bills { Bill }
+import ./numbers { distance_text, money_text }
+import ./routes { highlighted }
+import ./summary { heading, indented_table, piece_cells, piece_titles }
+
+fn bill_section(bill: Bill, home: Size) -> Text {
+  title = "{bill.repair.name}, a bill of {money_text(bill.repair.amount)}"
+  if not bill.is_shared_by(home) { return "{title}: not on your way out\n" }
+
+  var rows: List<List<Text>> = [piece_titles + ["Homes", "Your share"]]
+  for piece in bill.pieces {
+    share = piece.shares[home] else continue
+    rows.push(piece_cells(piece) + [piece.user_count().with_commas(), money_text(share)])
+  }
+
+  "{title}: you pay {money_text(bill.owed[home])}\n" + indented_table(rows, [:right; 6])
+}
+
+pub fn statement(accounts: Accounts, home: Size) -> Text {
+  road = accounts.layout.road
+  driveway = distance_text(road.distance(road.homes[home].marker))
+  var sections: List<Text> = [
+    heading("Statement for {road.homes[home].name}")
+      + "Your driveway meets the road at {driveway}. Your way out is drawn with #.\n",
+    highlighted(accounts.sketch, accounts.layout, home),
+  ]
+  for bill in accounts.bills { sections.push(bill_section(bill, home)) }
+  sections.push("You owe {money_text(accounts.owed_by(home))} in all.\n")
+  sections.join("\n")
+}
