@@ -106,6 +106,12 @@ pub fn divide(road: Road, repair: Repair) -> Bill {
     result.repair == repair and result.owed.size == road.homes.size
   }
 
+  // A repair is only refused if no home uses some part of it.
+  claim if fails Unused { stretch } {
+    repair.includes(stretch, road)
+      and not road.homes.any(home => road.way_out_passes(home.marker, stretch.toward))
+  }
+
   // The households' shares add up to the bill, to the cent.
   claim if succeeds { result.owed.sum(it => it.units) == repair.amount.units }
 
