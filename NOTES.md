@@ -16,3 +16,23 @@
 5. If a distance marker decreases away from the entrance, nobody gets a statement.
 6. A sketch that can't be read in just one way is refused. No home or bill is silently left out.
 7. The route that's highlighted on my statement is my own way out, and nothing else.
+
+## Other rules
+- A bill is rounded twice: into pieces, and then among each piece's homes. So every line of a
+  statement is in whole cents, and a total may be a few cents from the exact fraction.
+- Among pieces, leftover cents go to those that lost the most by rounding, and then to the one that
+  starts nearest the entrance.
+- Within a piece, leftover cents go to the homes that have paid the fewest on that bill, and then in
+  the order of the homes.
+- Homes are in order of their driveways' distances, and then of name. Bills are in reading order.
+- Names of homes and repairs are compared whatever their case. Two homes can't have the same name.
+- A marker may repeat the distance before it, which makes room to draw more driveways at one spot.
+- A home whose driveway is at the start of a repair doesn't share it. One at its end does.
+- A driveway isn't shared road, so a bracket beside one is refused. It may be drawn with solid lines,
+  but the road can't be drawn with dots. Draw a shared driveway as a branch, with a marker.
+- A repair needs a length, so write a culvert as `250-251`. It can't run past its branch's last
+  marker.
+- Amounts are in dollars, with two decimal places or none, and can't be negative. Distances have up
+  to three decimal places. A comma only separates thousands.
+- A sketch with no repairs is accepted, and everyone owes $0.00. One with no homes is refused.
+- A refused sketch prints its first problem, and nothing on standard output.
