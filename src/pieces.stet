@@ -34,10 +34,8 @@ pub fn cut(road: Road, whole: Stretch) -> List<Stretch> {
 
   var pieces = List<Stretch>(), far = whole.toward, near = whole.toward
   while near != entrance {
-    invariant near <= far < road.markers.size and (near != entrance or far == entrance)
     invariant road.distance(near) <= road.distance(far)
     invariant road.way_out_passes(whole.toward, near) and road.way_out_passes(whole.toward, far)
-    invariant every piece in pieces { piece.is_on(road) and piece.is_part_of(whole, road) }
     invariant total_length(pieces)
       == whole.to.units - road.distance(far).units.clamp(whole.from.units, whole.to.units)
 

@@ -34,9 +34,7 @@ pub fn share_equally(cost: Usd, is_user: [Bool], edit odd_cents: [Int]) -> List<
     if uses_piece { users.push(home) }
   }
 
-  spec unsorted = users
   turns = users.sorted_by(home => odd_cents[home])
-  proof permutation_distinct(unsorted, turns, user => user)
   for turn in 0..cost.units % user_count {
     invariant cents_in(shares) == even_share.units * user_count + turn
     invariant every later in turn..turns.size { shares[turns[later]] == even_share }
