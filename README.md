@@ -93,7 +93,7 @@ Proved, for any road and repair once they've been read from the sketch:
   out, and ends at or before its driveway.
 - Every home beyond a piece shares it, and their shares are within a cent of each other.
 - Dividing a bill is refused only if it has a piece that no home lies beyond.
-- A marker is refused exactly when it's less than the one before it.
+- A marker can be added to the road if and only if it's no less than the one before it.
 
 Only tested: reading and tracing the drawing, matching brackets to the road, cutting at exactly the
 driveways and forks, pricing pieces by length, adding up several bills, and all that's printed,
