@@ -44,6 +44,152 @@ test "a marker that decreases stops the calculation, and is pointed at" with sce
   })
 }
 
+// Draws a line of brackets above a road that Brook uses as far as 200, and Ames as far as 500.
+fn above_lane(brackets: Str) -> Text {
+  """
+    {brackets}
+    ENTRANCE----200--------------------------------500...(Ames)
+                 :
+              (Brook)
+
+    """
+}
+
+// What the command gives for a name that's refused, in a bracket on the sketch's first line.
+fn name_refusal(line: Str, column: Size) -> CommandResult {
+  stderr = """
+    road-costs: line 1, column {column}: a repair's name can't hold a $, or a digit, a hyphen and a digit in a row; each stretch needs its own bracket with the same name, with the amount in just one
+      {line}
+      {"^".pad_start(column)}
+
+    """
+  CommandResult { exit_code: 1, stderr }
+}
+
+test "a name that holds a stretch or an amount is refused, and is pointed at" with scenarios {
+  line = " ".repeat(17) + each(
+    "[Potholes 0-100, 300-500 $900]",
+    "[Potholes 0-100 $200, 300-500 $700]",
+    "[Gravel $300 0-500 $100]",
+    "[Snow 2025-26 0-500 $400]",
+  )
+  with_tool(() => {
+    expect run_command("-", input: above_lane(line)) == name_refusal(line, 18)
+    expect run_command("- --home Ames", input: above_lane(line)) == name_refusal(line, 18)
+  })
+}
+
+test "a second stretch is refused in a bracket that has no amount" with scenarios {
+  line = "[Potholes 0-50 $900]   [Potholes 250-280 300-500]"
+  input = "{line}\nENTRANCE-------------200---------------------------500...(Ames)\n"
+  with_tool(() => {
+    expect run_command("-", input: input) == name_refusal(line, 24)
+  })
+}
+
+test "one bill covers two separate stretches, each in its own bracket" with scenarios {
+  sketch = """
+    [Potholes 0-100]   [Potholes 300-500 $900]
+    ENTRANCE--------200--------------------------------------------500...(Ames)
+                     :
+                  (Brook)
+
+    """
+  stdout = """
+    Potholes: $900.00
+    =================
+      From   To  Length     Cost  Shared by
+         0  100     100  $300.00  Brook, Ames
+       300  500     200  $600.00  Ames
+
+      Home     Share
+      Brook  $150.00
+      Ames   $750.00
+
+    All repairs: $900.00
+    ====================
+      Home      Owes
+      Brook  $150.00
+      Ames   $750.00
+
+
+    Statement for Brook
+    ===================
+    Your driveway meets the road at 200. Your way out is drawn with #.
+
+    [Potholes 0-100]   [Potholes 300-500 $900]
+    ENTRANCE########200--------------------------------------------500...(Ames)
+                     #
+                  *Brook*
+
+    Potholes, a bill of $900.00: you pay $150.00
+      From   To  Length     Cost  Homes  Your share
+         0  100     100  $300.00      2     $150.00
+
+    You owe $150.00 in all.
+
+
+    Statement for Ames
+    ==================
+    Your driveway meets the road at 500. Your way out is drawn with #.
+
+    [Potholes 0-100]   [Potholes 300-500 $900]
+    ENTRANCE########200############################################500###*Ames*
+                     :
+                  (Brook)
+
+    Potholes, a bill of $900.00: you pay $750.00
+      From   To  Length     Cost  Homes  Your share
+         0  100     100  $300.00      2     $150.00
+       300  500     200  $600.00      1     $600.00
+
+    You owe $750.00 in all.
+
+    """
+  with_tool(() => {
+    write_file("lane.txt", sketch)
+    expect run_command("lane.txt") == CommandResult { stdout }
+  })
+}
+
+test "other names may have digits and hyphens, and homes and notes aren't limited" with scenarios {
+  sketch = """
+    "2025-26, about $1,000"
+                        [Snow 2025/26 0-500 $400]
+                        [Route 9 3/4-inch re-gravel 100-300 $600.01]
+    ENTRANCE--------200--------------------------------------------500...(Ames)
+                     :
+                  (Lots 3-5)
+
+    """
+  stdout = """
+    Statement for Lots 3-5
+    ======================
+    Your driveway meets the road at 200. Your way out is drawn with #.
+
+    "2025-26, about $1,000"
+                        [Snow 2025/26 0-500 $400]
+                        [Route 9 3/4-inch re-gravel 100-300 $600.01]
+    ENTRANCE########200--------------------------------------------500...(Ames)
+                     #
+                  *Lots 3-5*
+
+    Snow 2025/26, a bill of $400.00: you pay $80.00
+      From   To  Length     Cost  Homes  Your share
+         0  200     200  $160.00      2      $80.00
+
+    Route 9 3/4-inch re-gravel, a bill of $600.01: you pay $150.01
+      From   To  Length     Cost  Homes  Your share
+       100  200     100  $300.01      2     $150.01
+
+    You owe $230.01 in all.
+
+    """
+  with_tool(() => {
+    expect run_command(`- --home "lots 3-5"`, input: sketch) == CommandResult { stdout }
+  })
+}
+
 test "input that isn't a sketch" with scenarios {
   with_tool(() => {
     write_file("photo", [u8(0xff), 0xd8])
