@@ -47,3 +47,38 @@ test "bills that are too large to add up are refused" {
   expect owed("[A 0-500 $92,233,720,368,547,758.07]", "[B 0-400 $0.01]")
     == "line 6, column 19: with this one, the bills are too large to add up"
 }
+
+type Part = nothing | word | stretch | amount
+
+// Tries every order of up to four parts. No two of the stretches touch, so each is one piece.
+test "every stretch and amount in a bracket is charged, or the sketch is refused" {
+  parts = [each(Part.all), each(Part.all), each(Part.all), each(Part.all)].filter(
+    part => part is not :nothing
+  )
+  separator = each(" ", ", ", ",", "/")
+  var texts = List<Text>(), stretches = List<Text>(), dollars = 0
+  for at, part in parts {
+    start = 200 * at
+    if part is :word { texts.push("Potholes") }
+    if part is :stretch {
+      texts.push("{start}-{start + 100}")
+      stretches.push("{start}-{start + 100}")
+    }
+
+    if part is :amount {
+      texts.push("${start + 1}")
+      dollars += start + 1
+    }
+  }
+
+  sketch = "         [{texts.join(separator)}]\nENTRANCE----------900..(Ames)"
+  accounts = read_accounts(sketch) catch _ {
+    // Refusing everything won't do: a name, a stretch and an amount make a sound bracket.
+    expect separator != " " or parts != [:word, :stretch, :amount]
+    return
+  }
+
+  charged = accounts.bills.flat_map(bill => bill.pieces.map(piece => piece.stretch))
+  expect charged.map(it => "{distance_text(it.from)}-{distance_text(it.to)}") == stretches
+  expect accounts.owed_by(0) == Usd.units(100 * dollars)
+}
