@@ -1,12 +1,11 @@
 # Notes
 
 ## Open questions
-- **Who pays for work that no home lies beyond,** such as a turnaround past the last driveway? The
-  shares have to add up to the bill, but nobody may pay for road beyond their driveway, and both
-  can't hold. The program stops and names the stretch, so that the neighbors decide.
-- **What does a sketch look like?** SPEC.md gives no notation, so README.md sets one out.
-- **How is a bill weighed?** SPEC.md doesn't say. A piece costs in proportion to its length, and the
-  homes beyond it pay equal parts.
+- **Should a name also be refused for a stretch or an amount that isn't in the notation?** In
+  `[Potholes 0 to 100, 300-500 $900]` the first stretch is part of the name, and isn't charged. So
+  is `0 - 100`, `0–100` with an en dash, or `200 dollars`. The owner asked for one simple rule for
+  names, and for every other sketch to keep its answer, so these are accepted, and rule 8 only covers
+  stretches and amounts that are written like `0-100` and `$200`.
 
 ## Rules that must always hold
 1. Our shares add up to each bill, to the cent.
@@ -16,6 +15,7 @@
 5. If a distance marker decreases away from the entrance, nobody gets a statement.
 6. A sketch that can't be read in just one way is refused. No home or bill is silently left out.
 7. The route that's highlighted on my statement is my own way out, and nothing else.
+8. Every stretch and amount that I write in a bracket is charged, or the sketch is refused.
 
 ## Other rules
 - A bill is rounded twice: into pieces, and then among each piece's homes. So every line of a
@@ -26,6 +26,7 @@
   the order of the homes.
 - Homes are in order of their driveways' distances, and then of name. Bills are in reading order.
 - Names of homes and repairs are compared whatever their case. Two homes can't have the same name.
+- In the limit on a repair's name, a digit is 0 to 9 and a hyphen is `-`, as they are in distances.
 - A marker may repeat the distance before it, which makes room to draw more driveways at one spot.
 - A home whose driveway is at the start of a repair doesn't share it. One at its end does.
 - A driveway isn't shared road, so a bracket beside one is refused. It may be drawn with solid lines,

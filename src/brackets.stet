@@ -11,6 +11,16 @@ pub data Bracket { at: Position, name: Text, amount: Usd?, stretch: Stretch }
 
 data Wording { name: Text, from: Distance, to: Distance, amount: Usd? }
 
+// Only the end of a bracket is charged, so a stretch or an amount in its name would be left out.
+fn may_hide_stretch_or_amount(name: Str) -> Bool {
+  for at, byte in name.bytes {
+    is_between_digits = name.get(at - 1) is some('0'..='9') and name.get(at + 1) is some('0'..='9')
+    if byte == '$' or (byte == '-' and is_between_digits) { return true }
+  }
+
+  false
+}
+
 fn read_wording(text: Str, at: Position) -> Wording {
   var words = unicode.words(text), amount: Usd? = none
   if words.last() is some(last) and last.starts_with("$") {
@@ -24,11 +34,21 @@ fn read_wording(text: Str, at: Position) -> Wording {
   from = read_distance(near) else fail how_to_write
   to = read_distance(far) else fail how_to_write
   if words.is_empty() { fail how_to_write }
+
+  name = words.join(" ")
+  if may_hide_stretch_or_amount(name) {
+    fail problem(
+      at,
+      "a repair's name can't hold a $, or a digit, a hyphen and a digit in a row; "
+        + "each stretch needs its own bracket with the same name, with the amount in just one",
+    )
+  }
+
   if from >= to {
     fail problem(at, "a repair runs from a smaller distance to a larger one")
   }
 
-  Wording { name: words.join(" "), from, to, amount }
+  Wording { name, from, to, amount }
 }
 
 fn is_bracket(sketch: Sketch, at: Position) -> Bool {

@@ -40,6 +40,25 @@ test "wording that can't be read is refused" {
   expect on_fork(each("[A 2-1 $5]", "[A 2-2 $5]")).starts_with("a repair runs from a smaller")
 }
 
+test "a name is refused just when it has a $, or a digit, a hyphen and a digit in a row" {
+  symbols: List<Str> = ["", "é", "0", "9", "-", "$", " "]
+  name = each("", "A") + each(symbols) + each(symbols) + each(symbols) + each("", "Z")
+  if name.is_blank() { return }
+
+  is_barred = name.contains("$") or name.replace("9", "0").contains("0-0")
+  answer = on_fork(beside: "[{name} 300-400{each("", " $5")}]")
+  if is_barred {
+    expect answer.starts_with("a repair's name can't hold")
+  } else {
+    expect answer == "{name.words().list().join(" ")} 300-400 toward 420"
+  }
+}
+
+test "a name is refused even if its bracket is misplaced, or its distances are backward" {
+  bracket = each("  [A 1-2 300-400]", "[A 1-2 0-300]", "[A 1-2 0-421]", "[A 1-2 400-300]")
+  expect on_fork(beside: bracket).starts_with("a repair's name can't hold")
+}
+
 test "the side that a bracket is on picks the branch" {
   expect on_fork(under: "   [A 100-400]") == "A 100-400 toward 450"
   expect on_fork(beside: each("[A 100-400]", " [A 100-400]")) == "A 100-400 toward 420"
