@@ -80,6 +80,20 @@ written distances count.
 - **If the work goes past a fork,** put its bracket beside the branch where it ends.
 - **If one bill covers several branches,** give each a bracket with the same name, and write the
   amount in just one. Start the extra brackets at their forks, so that no road is counted twice.
+- **A repair's name can't hold a `$`, or a digit, a hyphen and a digit in a row.** The name is all
+  that comes before the distances that end the bracket, or that come just before its closing amount.
+  So `[Potholes 0-100, 300-500 $900]` is refused, and so is the name `Snow 2025-26`, but
+  `Snow 2025/26`, `Route 9` and `3/4-inch re-gravel` are fine. Homes' names and notes have no such
+  limit.
+- **If one bill covers separate stretches of one road,** each needs its own bracket with the same
+  name, with the amount in just one. Here Brook owes $150.00, and Ames owes $750.00:
+
+```text
+[Potholes 0-100]   [Potholes 300-500 $900]
+ENTRANCE--------200--------------------------------------------500...(Ames)
+                 :
+              (Brook)
+```
 
 The calculation stops if a marker decreases away from the entrance, the road has a loop or a gap, a
 home isn't joined to it, a bracket's road is uncertain, or no home lies beyond some of the work.
@@ -95,9 +109,11 @@ Proved, for any road and repair once they've been read from the sketch:
 - Dividing a bill is refused only if it has a piece that no home lies beyond.
 - A marker can be added to the road if and only if it's no less than the one before it.
 
-Only tested: reading and tracing the drawing, matching brackets to the road, cutting at exactly the
-driveways and forks, pricing pieces by length, adding up several bills, and all that's printed,
-including the highlighted route. Besides examples, the tests draw random roads and compare their
-statements with a model that follows each foot of the work, and run a road of 1,000 homes.
+Only tested: reading and tracing the drawing, the limit on a repair's name, matching brackets to the
+road, cutting at exactly the driveways and forks, pricing pieces by length, adding up several bills,
+and all that's printed, including the highlighted route. Besides examples, the tests draw random
+roads and compare their statements with a model that follows each foot of the work, and run a road of
+1,000 homes. They also fill a bracket with up to four words, stretches and amounts in every order,
+and check that each stretch and amount is charged, or else the sketch is refused.
 
 Overflow and indexes are checked at run time wherever the compiler hasn't ruled out a mistake.
