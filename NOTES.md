@@ -21,10 +21,13 @@
 - A bill is rounded twice: into pieces, and then among each piece's homes. So every line of a
   statement is in whole cents, and a total may be a few cents from the exact fraction.
 - Among pieces, leftover cents go to those that lost the most by rounding, and then to the one that
-  starts nearest the entrance.
+  starts nearest the entrance, and then to the one whose first home is first in the order of the
+  homes. So the way that a road is drawn never moves a cent.
 - Within a piece, leftover cents go to the homes that have paid the fewest on that bill, and then in
   the order of the homes.
 - Homes are in order of their driveways' distances, and then of name. Bills are in reading order.
+- The summary lists a bill's pieces by where they start. Those that start at one distance are in the
+  order that they were traced in the drawing.
 - Names of homes and repairs are compared whatever their case. Two homes can't have the same name.
 - In the limit on a repair's name, a digit is 0 to 9 and a hyphen is `-`, as they are in distances.
 - A marker may repeat the distance before it, which makes room to draw more driveways at one spot.

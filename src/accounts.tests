@@ -82,3 +82,26 @@ test "every stretch and amount in a bracket is charged, or the sketch is refused
   expect charged.map(it => "{distance_text(it.from)}-{distance_text(it.to)}") == stretches
   expect accounts.owed_by(0) == Usd.units(100 * dollars)
 }
+
+// Returns what each home owes in all.
+fn totals(rows: [Str]) -> Text {
+  accounts = read_accounts(rows.join("\n"))
+  homes = accounts.layout.road.homes
+  List.filled_by(homes.size, at => "{homes[at].name} {accounts.owed_by(at)}").join(", ")
+}
+
+test "a cent that two branches tie for goes to the first home, whichever side it's drawn on" {
+  (west, east) = each(("Ames", "Bell"), ("Bell", "Ames"))
+  expect totals([
+    `        [A 0-100]         [A 0-100 $100.01]`,
+    "({west})..100------ENTRANCE-----------------100..({east})",
+  ]) == "Ames 50.01, Bell 50.00"
+}
+
+test "in a tie between branches, a nearer driveway comes before an earlier name" {
+  (west, east) = each(("(Ames)..300", "200..(Bell)"), ("(Bell)..200", "300..(Ames)"))
+  expect totals([
+    `        [A 0-100]         [A 0-100 $100.01]`,
+    "{west}------ENTRANCE-----------------{east}",
+  ]) == "Bell 50.01, Ames 50.00"
+}

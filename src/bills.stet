@@ -54,7 +54,8 @@ spec fn Repair.includes(self, part: Stretch, road: Road) -> Bool {
   part.is_on(road) and any whole in @stretches { part.is_part_of(whole, road) }
 }
 
-// Returns the pieces of a repair, from the entrance outward.
+// Returns the pieces of a repair, from the entrance outward. The order settles which piece gets a
+// leftover cent, so branches go by their homes. Their markers' numbers depend on the drawing.
 fn cut_repair(road: Road, repair: Repair) -> List<Stretch> {
   require repair.stretches.all(stretch => stretch.is_on(road))
   claim result.size > 0
@@ -62,7 +63,8 @@ fn cut_repair(road: Road, repair: Repair) -> List<Stretch> {
 
   var parts = List<Stretch>()
   for stretch in repair.stretches { parts.append(cut(road, stretch)) }
-  parts.sorted_by(part => (part.from, part.toward))
+  first_homes = road.first_homes()
+  parts.sorted_by(part => (part.from, first_homes[part.toward], part.toward))
 }
 
 fn share_piece(road: Road, stretch: Stretch, cost: Usd, edit odd_cents: [Int]) -> Piece {

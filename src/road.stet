@@ -93,6 +93,17 @@ pub fn Road.homes_beyond(self, marker: Size) -> List<Bool> {
   @homes.map(home => is_beyond[home.marker])
 }
 
+// Returns for each marker the first of the homes beyond it, or the number of homes if it has none.
+pub fn Road.first_homes(self) -> List<Size> {
+  var first: List<Size> = List.filled(@markers.size, @homes.size)
+  for at, home in reverse @homes { first[home.marker] = at }
+  for at, marker in reverse @markers {
+    first[marker.previous] = min(first[marker.previous], first[at])
+  }
+
+  first
+}
+
 // Returns the last marker that the ways in to `a` and to `b` have in common.
 pub fn Road.parting(self, a: Size, b: Size) -> Size {
   var left = a, right = b

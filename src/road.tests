@@ -15,6 +15,12 @@ test "the homes beyond a marker" {
   expect road.homes_beyond(5) == [false, true, false]
 }
 
+test "the first home beyond each marker" {
+  var road = forked_road()
+  _ = road.add_marker(4, 700)
+  expect road.first_homes() == [0, 0, 1, 2, 2, 1, 3]
+}
+
 test "driveways and forks are junctions, and a plain marker isn't" {
   road = forked_road()
   expect road.is_junction(1) and road.is_junction(2) and not road.is_junction(3)

@@ -39,7 +39,8 @@ fn user_names(road: Road, piece: Piece) -> Text {
 
 fn bill_summary(road: Road, bill: Bill) -> Text {
   var pieces: List<List<Text>> = [piece_titles + ["Shared by"]]
-  for piece in bill.pieces { pieces.push(piece_cells(piece) + [user_names(road, piece)]) }
+  as_traced = bill.pieces.sorted_by(piece => (piece.stretch.from, piece.stretch.toward))
+  for piece in as_traced { pieces.push(piece_cells(piece) + [user_names(road, piece)]) }
 
   var shares: List<List<Text>> = [["Home", "Share"]]
   for at, home in road.homes {
