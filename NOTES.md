@@ -1,6 +1,11 @@
 # Notes
 
 ## Open questions
+- **Should a bracket that's beside both the road and a driveway always be refused?** It's refused if
+  the work runs past the driveway's distance. Otherwise it's charged to the road, because a bracket is
+  often longer than its road, as `[Gravel 0-500 $900]` is above `---500...(Ames)`. But someone who
+  measures a driveway from its own start, and writes `[My drive 0-50 $300]` beside both it and the
+  road that leads up to it, has the first 50 of the road charged.
 - **Should a name also be refused for a stretch or an amount that isn't in the notation?** In
   `[Potholes 0 to 100, 300-500 $900]` the first stretch is part of the name, and isn't charged. So
   is `0 - 100`, `0–100` with an en dash, or `200 dollars`. The owner asked for one simple rule for
@@ -32,8 +37,11 @@
 - In the limit on a repair's name, a digit is 0 to 9 and a hyphen is `-`, as they are in distances.
 - A marker may repeat the distance before it, which makes room to draw more driveways at one spot.
 - A home whose driveway is at the start of a repair doesn't share it. One at its end does.
-- A driveway isn't shared road, so a bracket beside one is refused. It may be drawn with solid lines,
-  but the road can't be drawn with dots. Draw a shared driveway as a branch, with a marker.
+- A driveway isn't shared road, so a bracket beside one is refused, even if it's beside the road too.
+  The exception is a bracket that's also beside the road, for work that ends at or before that
+  driveway's distance, since none of that can be on the driveway.
+- A driveway may be drawn with solid lines, but the road can't be drawn with dots. Draw a shared
+  driveway as a branch, with a marker.
 - A repair needs a length, so write a culvert as `250-251`. It can't run past its branch's last
   marker.
 - Amounts are in dollars, with two decimal places or none, and can't be negative. Distances have up

@@ -77,6 +77,8 @@ written distances count.
 
 - **Put a bracket right beside the road that it's about:** on the line above or below, or at most one
   space to the side. Brackets can be stacked. The work may start and end between markers.
+- **Keep it away from any driveway that the work runs past,** or it's refused, since it could mean
+  the driveway. Two spaces to the side is enough.
 - **If the work goes past a fork,** put its bracket beside the branch where it ends.
 - **If one bill covers several branches,** give each a bracket with the same name, and write the
   amount in just one. Start the extra brackets at their forks, so that no road is counted twice.

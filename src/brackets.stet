@@ -128,6 +128,20 @@ fn marker_past(road: Road, start: Size, end: Distance, at: Position) -> Size {
   marker
 }
 
+// A driveway leaves the road as a branch does, so work that runs past its marker could be on it.
+// Work that ends by then can't be, which lets a long bracket reach past the end of its road.
+fn check_not_on_driveway(road: Road, alongside: [Size], wording: Wording, at: Position) {
+  for index in alongside {
+    home = road.homes[index]
+    if road.distance(home.marker) < wording.to {
+      fail problem(
+        at,
+        "this bracket is beside the driveway of ({home.name}), which isn't shared road; move it away",
+      )
+    }
+  }
+}
+
 // Returns the sketch's brackets in reading order.
 pub fn read_brackets(sketch: Sketch, layout: Layout) -> List<Bracket> {
   var leads_to = Map<Position, Size>()
@@ -135,13 +149,21 @@ pub fn read_brackets(sketch: Sketch, layout: Layout) -> List<Bracket> {
     for at in cells { leads_to[at] = marker }
   }
 
+  var driveway_of = Map<Position, Size>()
+  for home, driveway in layout.driveways {
+    for at in driveway.cells { driveway_of[at] = home }
+  }
+
   var brackets = List<Bracket>()
   for label in sketch.labels {
     :bracket(text) = label.meaning else continue
     wording = read_wording(text, label.at)
-    alongside = cells_alongside(sketch, label).filter_map(at => leads_to.get(at))
-    branch = pick_branch(layout.road, alongside, wording, label.at)
+    alongside = cells_alongside(sketch, label)
+    markers = alongside.filter_map(at => leads_to.get(at))
+    homes = alongside.filter_map(at => driveway_of.get(at))
+    branch = pick_branch(layout.road, markers, wording, label.at)
     toward = marker_past(layout.road, branch, wording.to, label.at)
+    check_not_on_driveway(layout.road, homes, wording, label.at)
     stretch = Stretch { from: wording.from, to: wording.to, toward }
     brackets.push(Bracket { at: label.at, name: wording.name, amount: wording.amount, stretch })
   }

@@ -92,3 +92,33 @@ test "a driveway isn't part of the road" {
   expect located([`             [A 0-5]`, `ENTRANCE--5-----------(B)`])
     .starts_with("put this bracket right beside the road")
 }
+
+test "a bracket that's beside both the road and a driveway is refused if it could mean either" {
+  refusal = "this bracket is beside the driveway of (Brook), which isn't shared road; move it away"
+  road = `ENTRANCE----------200-----------------500..(Ames)`
+  home = `                (Brook)`
+  expect located([
+    road,
+    each(`                   :[A 200-250]`, `                   : [A 0-201]`),
+    home,
+  ]) == refusal
+  expect located([road, `         [A 0-250] :`, home]) == refusal
+  expect located([
+    `         [A 0-501]`,
+    `ENTRANCE---500....(Brook)`,
+    `            |`,
+    `           600..(Ames)`,
+  ]) == refusal
+}
+
+test "a bracket may reach the driveway of a home that lies beyond all of its work" {
+  expect located([`         [Gravel 0-500]`, `ENTRANCE---500....(Brook)`])
+    == "Gravel 0-500 toward 500"
+  expect located([`ENTRANCE----------200`, `         [A 0-200] :`, `                (Brook)`])
+    == "A 0-200 toward 200"
+}
+
+test "a bracket that's two spaces from a driveway isn't beside it" {
+  rows = [`ENTRANCE--200-------------500..(Ames)`, `           :  [A 200-250]`, `        (Brook)`]
+  expect located(rows) == "A 200-250 toward 500"
+}
