@@ -1,0 +1,196 @@
+// Generates roads and repairs, and draws them. It uses none of the program's code.
+
+pub type Pick = Int where 0 <= it <= 20
+pub type Gap = Int where 0 <= it <= 3
+pub data Growth { from: Pick, gap: Gap, has_home: Bool }
+pub type Growths = List<Growth> where 1 <= it.size <= 9
+pub data Choice { beside: Pick, from: Pick, to: Pick }
+pub type Choices = List<Choice> where 1 <= it.size <= 3
+
+// Spot 0 is the entrance. Spot n's home, if it has one, is called Hn.
+pub data Spot { parent: Int, feet: Int, has_home: Bool }
+pub data Work { beside: Int, from: Int, to: Int }
+
+pub fn children(spots: [Spot], parent: Int) -> List<Int> {
+  List.filled_by(spots.size, at => at).filter(at => at > 0 and spots[at].parent == parent)
+}
+
+pub fn way_out(spots: [Spot], start: Int) -> List<Int> {
+  if start == 0 { [] } else { way_out(spots, spots[start].parent) + [start] }
+}
+
+// A spot has room in the drawing for two branches. The last spot always has a home.
+pub fn grow(growths: [Growth]) -> List<Spot> {
+  var spots: List<Spot> = [Spot { parent: 0, feet: 0, has_home: growths[0].has_home }]
+  for at, growth in growths {
+    var parent = at - growth.from % spots.size
+    if children(spots, parent).size == 2 { parent = at }
+    has_home = growth.has_home or at == growths.size - 1
+    spots.push(Spot { parent, feet: spots[parent].feet + growth.gap, has_home })
+  }
+
+  spots
+}
+
+// Each work ends on the stretch that it's beside, and may start anywhere before that.
+pub fn plan(spots: [Spot], choices: [Choice]) -> List<Work> {
+  var works = List<Work>()
+  for choice in choices {
+    beside = spots.size - 1 - choice.beside % (spots.size - 1)
+    start = spots[spots[beside].parent].feet
+    if start == spots[beside].feet or works.any(work => work.beside == beside) { continue }
+    to = start + 1 + choice.to % (spots[beside].feet - start)
+    works.push(Work { beside, from: choice.from % to, to })
+  }
+
+  works
+}
+
+pub table Slope | rows: Int | columns: Int | symbol: u8 {
+  south         | 1         | 0            | '|'
+  southeast     | 1         | 1            | '\\'
+  southwest     | 1         | -1           | '/'
+  north         | -1        | 0            | '|'
+  northeast     | -1        | 1            | '/'
+  northwest     | -1        | -1           | '\\'
+}
+
+// A way to draw a road. Each line is either level or on the slope. The road runs on in one of those
+// directions, and its side branches and driveways leave it in the other.
+pub data Style {
+  slope: Slope,
+  goes_west: Bool,
+  runs_on_slope: Bool,
+  swaps_branches: Bool,
+  swaps_bracket_side: Bool,
+}
+
+type Place = (Int, Int)  // A row and a column.
+type Canvas = Map<Place, u8>
+
+// `span` is the number of steps between neighboring spots, and `drive` from a spot to its home.
+data Direction { rows: Int, columns: Int, symbol: u8, span: Int, drive: Int }
+
+fn Direction.moved(self, from: Place, steps: Int) -> Place {
+  (from.0 + steps * @rows, from.1 + steps * @columns)
+}
+
+// Returns the direction that the road runs on in, and the one that its side branches leave in.
+fn Style.directions(self) -> (Direction, Direction) {
+  east = if @goes_west { -1 } else { 1 }
+  level = Direction { rows: 0, columns: east, symbol: '-', span: 40, drive: 9 }
+  sloped = Direction {
+    rows: @slope.rows,
+    columns: @slope.columns,
+    symbol: @slope.symbol,
+    span: 6,
+    drive: 2,
+  }
+
+  if @runs_on_slope { (sloped, level) } else { (level, sloped) }
+}
+
+// Gives each side branch a lane of its own, so that no lines cross.
+fn lanes(spots: [Spot], style: Style) -> List<Int> {
+  var lane_of = List.filled(spots.size, 0), lane = 0, waiting: List<Int> = [0]
+  while waiting.pop() is some(at) {
+    lane_of[at] = lane
+    onward = children(spots, at)
+    waiting.append(if style.swaps_branches { onward } else { onward.reversed() })
+    if onward.is_empty() { lane += 1 }
+  }
+
+  lane_of
+}
+
+fn write(edit canvas: Canvas, start: Place, text: Str) {
+  for at, byte in text.bytes { canvas[(start.0, start.1 + at)] = byte }
+}
+
+fn write_centered(edit canvas: Canvas, center: Place, text: Str) {
+  write(edit canvas, (center.0, center.1 - text.size / 2), text)
+}
+
+// Returns where the bracket that's `rank` from the first goes, beside the line that ends at `end`.
+fn bracket_start(style: Style, end: Place, rank: Int, width: Int) -> Place {
+  (along, _) = style.directions()
+  if not style.runs_on_slope {
+    (row, column) = along.moved(end, -along.span / 2)
+    return (row + (rank + 1) * if style.swaps_bracket_side { -1 } else { 1 }, column - width / 2)
+  }
+
+  (row, column) = along.moved(end, -2 - rank)
+  gap = width % 2
+  (row, if style.swaps_bracket_side { column - gap - width } else { column + gap + 1 })
+}
+
+fn canvas_text(canvas: Canvas) -> Text {
+  top = canvas.keys().map(place => place.0).min() else 0
+  left = canvas.keys().map(place => place.1).min() else 0
+  var lines = List<List<u8>>()
+  for (row, column), byte in canvas {
+    lines.grow_to(max(lines.size, row - top + 1), [])
+    edit line = lines[row - top]
+    line.grow_to(max(line.size, column - left + 1), ' ')
+    line[column - left] = byte
+  }
+
+  lines.map(line => "{line.utf8_lossy()}\n").join("")
+}
+
+// With `starred`, draws the sketch as that home's statement should.
+pub fn draw(spots: [Spot], works: [Work], cents: Int, style: Style, starred: Int? = none) -> Text {
+  route = if starred is some(home) { way_out(spots, home) } else { [] }
+  (along, across) = style.directions()
+  lane_of = lanes(spots, style)
+  places = List.filled_by(spots.size, at => {
+    along.moved(
+      across.moved((0, 0), across.span * lane_of[at]),
+      along.span * way_out(spots, at).size,
+    )
+  })
+
+  var canvas = Canvas()
+  for at in 1..spots.size {
+    parent = spots[at].parent
+    bend = along.moved(places[at], -along.span)
+    is_lit = route.has(at)
+    for step in 1..across.span * (lane_of[at] - lane_of[parent]) {
+      canvas[across.moved(places[parent], step)] = if is_lit { '#' } else { across.symbol }
+    }
+
+    canvas[bend] = if is_lit { '#' } else { '+' }
+    for step in 1..along.span {
+      canvas[along.moved(bend, step)] = if is_lit { '#' } else { along.symbol }
+    }
+  }
+
+  // Labels go on last, over the ends of their lines.
+  dotted = match across.symbol {
+    '-' => u8('.')
+    '|' => u8(':')
+    else => across.symbol
+  }
+
+  for at, spot in spots {
+    if spot.has_home {
+      for step in 1..across.drive {
+        canvas[across.moved(places[at], -step)] = if starred == at { '#' } else { dotted }
+      }
+
+      name = if starred == at { "*H{at}*" } else { "(H{at})" }
+      write_centered(edit canvas, across.moved(places[at], -across.drive), name)
+    }
+
+    write_centered(edit canvas, places[at], if at == 0 { "ENTRANCE" } else { "{spot.feet}" })
+  }
+
+  for index, work in works {
+    amount = if index == 0 { " ${cents / 100}.{(cents % 100).zero_pad(2)}" } else { "" }
+    bracket = "[R {work.from}-{work.to}{amount}]"
+    rank = works[..index].count(it => it.beside == work.beside)
+    write(edit canvas, bracket_start(style, places[work.beside], rank, bracket.size), bracket)
+  }
+
+  canvas_text(canvas)
+}
