@@ -6,10 +6,13 @@ pub data Growth { from: Pick, gap: Gap, has_home: Bool }
 pub type Growths = List<Growth> where 1 <= it.size <= 9
 pub data Choice { beside: Pick, from: Pick, to: Pick }
 pub type Choices = List<Choice> where 1 <= it.size <= 3
+pub data Order { choices: Choices, is_whole_road: Bool, amount: u16 }
+pub type Orders = List<Order> where it.size <= 3
 
 // Spot 0 is the entrance. Spot n's home, if it has one, is called Hn.
 pub data Spot { parent: Int, feet: Int, has_home: Bool }
 pub data Work { beside: Int, from: Int, to: Int }
+pub data Job { name: Text, cents: Int, works: List<Work> }
 
 pub fn children(spots: [Spot], parent: Int) -> List<Int> {
   List.filled_by(spots.size, at => at).filter(at => at > 0 and spots[at].parent == parent)
@@ -17,6 +20,10 @@ pub fn children(spots: [Spot], parent: Int) -> List<Int> {
 
 pub fn way_out(spots: [Spot], start: Int) -> List<Int> {
   if start == 0 { [] } else { way_out(spots, spots[start].parent) + [start] }
+}
+
+pub fn homes(spots: [Spot]) -> List<Int> {
+  List.filled_by(spots.size, at => at).filter(at => spots[at].has_home)
 }
 
 // A spot has room in the drawing for two branches. The last spot always has a home.
@@ -33,7 +40,7 @@ pub fn grow(growths: [Growth]) -> List<Spot> {
 }
 
 // Each work ends on the stretch that it's beside, and may start anywhere before that.
-pub fn plan(spots: [Spot], choices: [Choice]) -> List<Work> {
+fn chosen_works(spots: [Spot], choices: [Choice]) -> List<Work> {
   var works = List<Work>()
   for choice in choices {
     beside = spots.size - 1 - choice.beside % (spots.size - 1)
@@ -44,6 +51,31 @@ pub fn plan(spots: [Spot], choices: [Choice]) -> List<Work> {
   }
 
   works
+}
+
+// Has a work for each stretch that some home uses, so that pieces often tie for a cent.
+fn whole_road(spots: [Spot]) -> List<Work> {
+  List
+    .filled_by(spots.size, at => Work {
+      beside: at,
+      from: spots[spots[at].parent].feet,
+      to: spots[at].feet,
+    })
+    .filter(
+      work => work.from < work.to
+        and homes(spots).any(home => way_out(spots, home).has(work.beside))
+    )
+}
+
+pub fn plan(spots: [Spot], orders: [Order]) -> List<Job> {
+  var jobs = List<Job>()
+  for at, order in orders {
+    works = if order.is_whole_road { whole_road(spots) } else { chosen_works(spots, order.choices) }
+    if works.is_empty() { continue }
+    jobs.push(Job { name: ["R", "Q", "S"][at], cents: order.amount, works })
+  }
+
+  jobs
 }
 
 pub table Slope | rows: Int | columns: Int | symbol: u8 {
@@ -139,7 +171,7 @@ fn canvas_text(canvas: Canvas) -> Text {
 }
 
 // With `starred`, draws the sketch as that home's statement should.
-pub fn draw(spots: [Spot], works: [Work], cents: Int, style: Style, starred: Int? = none) -> Text {
+pub fn draw(spots: [Spot], jobs: [Job], style: Style, starred: Int? = none) -> Text {
   route = if starred is some(home) { way_out(spots, home) } else { [] }
   (along, across) = style.directions()
   lane_of = lanes(spots, style)
@@ -185,11 +217,16 @@ pub fn draw(spots: [Spot], works: [Work], cents: Int, style: Style, starred: Int
     write_centered(edit canvas, places[at], if at == 0 { "ENTRANCE" } else { "{spot.feet}" })
   }
 
-  for index, work in works {
-    amount = if index == 0 { " ${cents / 100}.{(cents % 100).zero_pad(2)}" } else { "" }
-    bracket = "[R {work.from}-{work.to}{amount}]"
-    rank = works[..index].count(it => it.beside == work.beside)
-    write(edit canvas, bracket_start(style, places[work.beside], rank, bracket.size), bracket)
+  // A job's amount goes in its first work's bracket, which may be anywhere in reading order.
+  var stacked = List.filled(spots.size, 0)
+  for job in jobs {
+    for index, work in job.works {
+      amount = if index == 0 { " ${job.cents / 100}.{(job.cents % 100).zero_pad(2)}" } else { "" }
+      bracket = "[{job.name} {work.from}-{work.to}{amount}]"
+      start = bracket_start(style, places[work.beside], stacked[work.beside], bracket.size)
+      write(edit canvas, start, bracket)
+      stacked[work.beside] += 1
+    }
   }
 
   canvas_text(canvas)

@@ -1,11 +1,15 @@
 // Draws generated roads, and compares their statements with a model that's written from SPEC.md.
 // The model doesn't cut anything into pieces. It asks who drives over each single foot of the work.
 import ./accounts { read_accounts }
-import ./generated { Choices, Growths, Pick, Spot, Style, Work, draw, grow, plan, way_out }
+import ./generated {
+  Growths, Job, Orders, Pick, Spot, Style, Work, draw, grow, homes, plan, way_out,
+}
 import ./statements { statement }
 
 // Any number of homes up to 10 divides this.
 const even_cents = 2520
+
+const amount_symbols = ascii_set("0123456789,.")
 
 // Returns each foot of road on the way out, as the spot that it leads to and its distance.
 fn feet_driven(spots: [Spot], start: Int) -> List<(Int, Int)> {
@@ -19,10 +23,6 @@ fn feet_driven(spots: [Spot], start: Int) -> List<(Int, Int)> {
 
 fn feet_repaired(spots: [Spot], works: [Work]) -> List<(Int, Int)> {
   works.flat_map(work => feet_driven(spots, work.beside).filter(it => work.from <= it.1 < work.to))
-}
-
-fn homes(spots: [Spot]) -> List<Int> {
-  List.filled_by(spots.size, at => at).filter(at => spots[at].has_home)
 }
 
 fn drivers(spots: [Spot], foot: (Int, Int)) -> List<Int> {
@@ -40,48 +40,66 @@ fn statements(sketch: Str) -> Map<Int, Text>? {
   by_spot
 }
 
-fn cents_owed(text: Str) -> Int {
-  (_, some(rest)) = text.cut_text("You owe $") else panic("a statement has a total")
-  rest.trim_suffix(" in all.\n").replace(",", "").replace(".", "").to_int() else panic("a number")
+// Reads the amount that comes after `lead` in a statement.
+fn cents_after(text: Str, lead: Str) -> Int? {
+  rest = try text.cut_text(lead).1
+  rest[..rest.skip(0, amount_symbols)].replace(",", "").replace(".", "").to_int()
 }
 
-test "statements match the model" (
+fn cents_paid(text: Str, job: Job) -> Int {
+  (_, some(rest)) =
+    text.cut_text("\n{job.name}, a bill of ") else panic("a statement has each bill")
+  line = rest.cut('\n').0
+  if line.ends_with("not on your way out") { return 0 }
+  cents_after(line, "you pay $") else panic("a bill that's on the way out has a share")
+}
+
+// Whether a job counts no foot twice, and has someone to pay for each.
+fn is_sound(spots: [Spot], job: Job) -> Bool {
+  feet = feet_repaired(spots, job.works)
+  Set.of(feet).size == feet.size and feet.all(foot => not drivers(spots, foot).is_empty())
+}
+
+test "a sketch is refused just when a bill counts road twice, or has road that no home uses" (
   growths: Growths,
-  choices: Choices,
-  amount: u16,
-  is_even: Bool,
+  orders: Orders,
   style: Style,
 ) {
   spots = grow(growths)
-  works = plan(spots, choices)
-  feet = feet_repaired(spots, works)
-  cents = if is_even or feet.is_empty() {
-    Int(amount) * feet.size * even_cents
-  } else {
-    Int(amount)
+  jobs = plan(spots, orders)
+  expect (statements(draw(spots, jobs, style)) is not none) == jobs.all(job => is_sound(spots, job))
+}
+
+test "statements match the model" (growths: Growths, orders: Orders, is_even: Bool, style: Style) {
+  spots = grow(growths)
+  var jobs = plan(spots, orders).filter(job => is_sound(spots, job))
+  if is_even {
+    for edit job in jobs {
+      job.cents *= feet_repaired(spots, job.works).size * even_cents
+    }
   }
 
-  printed = statements(draw(spots, works, cents, style))
-  if Set.of(feet).size < feet.size or feet.any(foot => drivers(spots, foot).is_empty()) {
-    expect printed is none
-    return
-  }
-
-  by_spot = printed else panic("a sound sketch was refused")
+  by_spot = statements(draw(spots, jobs, style)) else panic("a sound sketch was refused")
   expect by_spot.keys().sorted() == homes(spots)
-  expect by_spot.values().sum(text => cents_owed(text)) == cents
   for home, text in by_spot {
-    expect text.contains("\n\n{draw(spots, works, cents, style, home)}\n")
+    expect text.contains("\n\n{draw(spots, jobs, style, home)}\n")
+    expect cents_after(text, "You owe $") == jobs.sum(job => cents_paid(text, job))
+  }
 
-    // Both sides are scaled up by the same factor, so that the exact share is a whole number.
-    driven = feet.filter(foot => drivers(spots, foot).has(home))
-    scale = max(feet.size, 1) * even_cents
-    exact = driven.sum(foot => cents * even_cents / drivers(spots, foot).size)
-    error = (cents_owed(text) * scale - exact).abs()
+  for job in jobs {
+    expect by_spot.values().sum(text => cents_paid(text, job)) == job.cents
+    feet = feet_repaired(spots, job.works)
+    for home, text in by_spot {
+      // Both sides are scaled up by the same factor, so that the exact share is a whole number.
+      driven = feet.filter(foot => drivers(spots, foot).has(home))
+      scale = feet.size * even_cents
+      exact = driven.sum(foot => job.cents * even_cents / drivers(spots, foot).size)
+      error = (cents_paid(text, job) * scale - exact).abs()
 
-    // An uneven bill is rounded by less than a cent, at most twice for each foot driven.
-    roundings = if is_even { 0 } else { 2 * driven.size }
-    expect error <= roundings * scale
+      // An uneven bill is rounded by less than a cent, at most twice for each foot driven.
+      roundings = if is_even { 0 } else { 2 * driven.size }
+      expect error <= roundings * scale
+    }
   }
 }
 
@@ -95,7 +113,7 @@ test "a marker that decreases anywhere stops the calculation" (
   if spots[spots[at].parent].feet == 0 { return }
   spots[at].feet = spots[spots[at].parent].feet - 1
   message = {
-    _ = read_accounts(draw(spots, [], 0, style))
+    _ = read_accounts(draw(spots, [], style))
     Text("accepted")
   } catch problem {
     problem.message
