@@ -78,6 +78,30 @@ pub fn plan(spots: [Spot], orders: [Order]) -> List<Job> {
   jobs
 }
 
+// Returns each foot of road on the way out, as the spot that it leads to and its distance.
+fn feet_driven(spots: [Spot], start: Int) -> List<(Int, Int)> {
+  var feet = List<(Int, Int)>()
+  for at in way_out(spots, start) {
+    for foot in spots[spots[at].parent].feet..spots[at].feet { feet.push((at, foot)) }
+  }
+
+  feet
+}
+
+pub fn feet_repaired(spots: [Spot], works: [Work]) -> List<(Int, Int)> {
+  works.flat_map(work => feet_driven(spots, work.beside).filter(it => work.from <= it.1 < work.to))
+}
+
+pub fn drivers(spots: [Spot], foot: (Int, Int)) -> List<Int> {
+  homes(spots).filter(home => feet_driven(spots, home).has(foot))
+}
+
+// Whether a job counts no foot twice, and has someone to pay for each.
+pub fn is_sound(spots: [Spot], job: Job) -> Bool {
+  feet = feet_repaired(spots, job.works)
+  Set.of(feet).size == feet.size and feet.all(foot => not drivers(spots, foot).is_empty())
+}
+
 pub table Slope | rows: Int | columns: Int | symbol: u8 {
   south         | 1         | 0            | '|'
   southeast     | 1         | 1            | '\\'

@@ -2,7 +2,7 @@
 // The model doesn't cut anything into pieces. It asks who drives over each single foot of the work.
 import ./accounts { read_accounts }
 import ./generated {
-  Growths, Job, Orders, Pick, Spot, Style, Work, draw, grow, homes, plan, way_out,
+  Growths, Job, Orders, Pick, Style, draw, drivers, feet_repaired, grow, homes, is_sound, plan,
 }
 import ./statements { statement }
 
@@ -10,24 +10,6 @@ import ./statements { statement }
 const even_cents = 2520
 
 const amount_symbols = ascii_set("0123456789,.")
-
-// Returns each foot of road on the way out, as the spot that it leads to and its distance.
-fn feet_driven(spots: [Spot], start: Int) -> List<(Int, Int)> {
-  var feet = List<(Int, Int)>()
-  for at in way_out(spots, start) {
-    for foot in spots[spots[at].parent].feet..spots[at].feet { feet.push((at, foot)) }
-  }
-
-  feet
-}
-
-fn feet_repaired(spots: [Spot], works: [Work]) -> List<(Int, Int)> {
-  works.flat_map(work => feet_driven(spots, work.beside).filter(it => work.from <= it.1 < work.to))
-}
-
-fn drivers(spots: [Spot], foot: (Int, Int)) -> List<Int> {
-  homes(spots).filter(home => feet_driven(spots, home).has(foot))
-}
 
 // Returns each home's statement by its spot, or none if the sketch is refused.
 fn statements(sketch: Str) -> Map<Int, Text>? {
@@ -52,12 +34,6 @@ fn cents_paid(text: Str, job: Job) -> Int {
   line = rest.cut('\n').0
   if line.ends_with("not on your way out") { return 0 }
   cents_after(line, "you pay $") else panic("a bill that's on the way out has a share")
-}
-
-// Whether a job counts no foot twice, and has someone to pay for each.
-fn is_sound(spots: [Spot], job: Job) -> Bool {
-  feet = feet_repaired(spots, job.works)
-  Set.of(feet).size == feet.size and feet.all(foot => not drivers(spots, foot).is_empty())
 }
 
 test "a sketch is refused just when a bill counts road twice, or has road that no home uses" (
