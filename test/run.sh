@@ -30,5 +30,11 @@ test ! -s out
 expect_exit 2 "$PROGRAM" missing
 expect_text err 'no such file or folder'
 
+# A full disk mustn't pass for a complete report.
+if [ -c /dev/full ]; then
+  expect_exit 3 sh -c '"$0" "$1" > /dev/full' "$PROGRAM" "$examples/alder-lane.txt"
+  expect_text err 'the output is incomplete'
+fi
+
 expect_exit 0 "$PROGRAM" --help
 expect_text out usage

@@ -1,0 +1,61 @@
+// Makes every one-character slip in a sketch. None may quietly drop a home or a bill.
+import ./accounts { Accounts, read_accounts }
+
+const sketch = """
+  (Gate)    (Ames)             [Snow 0-900 $90]
+    :        :                 [Gravel 0-900 $4,400.25]
+  ENTRANCE--200--500--650--------------------------------900..(Diaz)
+                  |
+                  | [Gravel 500-700]
+                  |
+        (Chen)...700
+                   \\
+                    +-----------------------950--+
+                     [Culvert 820-840 $1,250]    |
+                                              (Evans)
+  """
+
+fn with_slip(at: Size, removed: Size, added: Str) -> Text {
+  sketch[..at] + added + sketch[at + removed..]
+}
+
+// Adds up all that follows a $, without asking whether it's in a bracket.
+fn cents_written(text: Str) -> Int {
+  text.split('$').list()[1..].sum(rest => {
+    number = rest[..rest.skip(0, ascii_set("0123456789,."))].replace(",", "")
+    (dollars, cents) = number.cut('.')
+    "{dollars}{cents else "00"}".to_int() else panic("an amount that was accepted is a number")
+  })
+}
+
+fn owed(accounts: Accounts) -> List<Text> {
+  homes = accounts.layout.road.homes
+  List.filled_by(homes.size, at => "{homes[at].name} {accounts.owed_by(at)}")
+}
+
+test "after any slip, every home and every amount is counted, or the sketch is refused" {
+  expect read_accounts(sketch).total == 5740.25
+  (removed, added) =
+    (each(0, 1), each("", " ", "\n", "-", "|", "+", ".", "7", "x", "$", "(", ")", "[", "]"))
+  for at in 0..sketch.size {
+    text = with_slip(at, removed, added)
+    accounts = read_accounts(text) catch _ { continue }
+    homes = accounts.layout.road.homes.size
+    expect homes == 5
+    expect List.filled_by(homes, home => accounts.owed_by(home).units).sum() == cents_written(text)
+  }
+}
+
+test "a slip in a line is refused, or else changes nothing that's owed" {
+  before = read_accounts(sketch)
+  symbol = each(" ", "-", "|", "/", "\\", ".", ":", "+")
+  var is_in_label = false
+  for at, byte in sketch.bytes {
+    if byte is '(' | '[' { is_in_label = true }
+    if byte is ')' | ']' { is_in_label = false }
+    if is_in_label or not " -|/\\.:+".has(byte) { continue }
+
+    after = read_accounts(with_slip(at, 1, symbol)) catch _ { continue }
+    expect owed(after) == owed(before)
+  }
+}
