@@ -23,6 +23,15 @@ pub type Road { pub readonly markers: List<Marker>, pub readonly homes: List<Hom
   claim every at in 1..@markers.size {
     @markers[@markers[at].previous].distance <= @markers[at].distance
   }
+  // `has_driveway` and `onward` only repeat what the homes and each `previous` say.
+  claim every at, marker in @markers {
+    marker.has_driveway == @homes.any(home => home.marker == at)
+  }
+  claim every at in 1..@markers.size { @markers[@markers[at].previous].onward.has(at) }
+  claim every at, marker in @markers {
+    every next in marker.onward { 0 < next < @markers.size and @markers[next].previous == at }
+  }
+  claim every marker in @markers { marker.onward.all_distinct(next => next) }
 
 pub data DecreasingMarker {}
 
@@ -41,6 +50,12 @@ pub fn Road.add_marker(edit self, previous: Size, distance: Distance) -> Size {
     @distance(result) == distance and @previous(result) == previous
   }
 
+  // The road that was already there stays as it was.
+  claim @homes == old @homes and @markers.size == old @markers.size + Int(succeeds)
+  claim every at, marker in old @markers {
+    @distance(at) == marker.distance and @previous(at) == marker.previous
+  }
+
   if distance < @distance(previous) { fail DecreasingMarker {} }
   added = @markers.size
   @markers[previous].onward.push(added)
@@ -50,18 +65,30 @@ pub fn Road.add_marker(edit self, previous: Size, distance: Distance) -> Size {
 
 pub fn Road.add_home(edit self, name: Str, marker: Size) {
   require marker < @markers.size
+  claim @homes == old @homes + [Home { name, marker }] and @markers.size == old @markers.size
+  claim every at, before in old @markers {
+    @distance(at) == before.distance and @previous(at) == before.previous
+  }
 
   @markers[marker].has_driveway = true
   @homes.push(Home { name, marker })
 }
 
-// Whether there's a driveway or a fork at this marker.
+pub spec fn Road.has_driveway_or_fork(self, marker: Int) -> Bool {
+  @homes.any(home => home.marker == marker) or any a in 1..@markers.size {
+    any b in 1..@markers.size { a != b and @previous(a) == marker and @previous(b) == marker }
+  }
+}
+
 pub fn Road.is_junction(self, marker: Size) -> Bool {
+  claim result == @has_driveway_or_fork(marker)
+
   @markers[marker].has_driveway or @markers[marker].onward.size > 1
 }
 
 // Whether someone who drives from `start` to the entrance is ever at `marker`.
 pub spec fn Road.way_out_passes(self, start: Int, marker: Int) -> Bool {
+  claim if result { marker <= start }
   decreases max(start, 0)
 
   if start == marker { return true }
@@ -106,8 +133,19 @@ pub fn Road.first_homes(self) -> List<Size> {
 
 // Returns the last marker that the ways in to `a` and to `b` have in common.
 pub fn Road.parting(self, a: Size, b: Size) -> Size {
+  require a < @markers.size and b < @markers.size
+  claim result < @markers.size
+  claim every marker in 0..@markers.size {
+    @way_out_passes(result, marker) == (@way_out_passes(a, marker) and @way_out_passes(b, marker))
+  }
+
   var left = a, right = b
   while left != right {
+    invariant every marker in 0..@markers.size {
+      (@way_out_passes(left, marker) and @way_out_passes(right, marker))
+        == (@way_out_passes(a, marker) and @way_out_passes(b, marker))
+    }
+
     if left > right { left = @previous(left) } else { right = @previous(right) }
   }
 

@@ -18,7 +18,8 @@ test "the homes beyond a marker" {
 test "the first home beyond each marker" {
   var road = forked_road()
   _ = road.add_marker(4, 700)
-  expect road.first_homes() == [0, 0, 1, 2, 2, 1, 3]
+  road.add_home("Dunn", 4)
+  expect road.first_homes() == [0, 0, 1, 2, 2, 1, 4]
 }
 
 test "driveways and forks are junctions, and a plain marker isn't" {
