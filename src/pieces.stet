@@ -1,6 +1,6 @@
 // Cuts repaired road into pieces, each of which is used by the same homes from end to end.
 import ./numbers { Distance }
-import ./road { Road, entrance, way_out_goes_on }
+import ./road { Point, Road, entrance, way_out_goes_on, way_out_is_one_path, way_out_splits }
 
 // The road between two distances, on the way from the entrance to the marker `toward`.
 pub data Stretch { from: Distance, to: Distance, toward: Size } where 0 <= from < to
@@ -9,6 +9,23 @@ pub fn Stretch.length(self) -> Distance { @to - @from }
 
 pub fn Stretch.is_on(self, road: Road) -> Bool {
   @toward < road.markers.size and @to <= road.distance(@toward)
+}
+
+pub spec fn Stretch.covers(self, point: Point, road: Road) -> Bool {
+  road.way_out_crosses(@toward, point) and @from <= point.distance < @to
+}
+
+pub spec fn times_covered(stretches: [Stretch], point: Point, road: Road) -> Int {
+  stretches.count(stretch => stretch.covers(point, road))
+}
+
+// Whether no driveway or fork comes after the stretch's start and before the marker `toward`.
+pub spec fn Stretch.is_unbroken(self, road: Road) -> Bool {
+  every marker in 0..@toward {
+    if road.way_out_passes(@toward, marker) and @from < road.distance(marker) {
+      not road.has_driveway_or_fork(marker)
+    }
+  }
 }
 
 // Whether two stretches have some road in common. Meeting end to end doesn't count.
@@ -32,6 +49,20 @@ pub fn cut(road: Road, whole: Stretch) -> List<Stretch> {
   claim every piece in result { piece.is_on(road) and piece.is_part_of(whole, road) }
   claim total_length(result) == whole.length().units
 
+  // The pieces cover all of the stretch just once, and nothing else.
+  claim every point: Point {
+    times_covered(result, point, road) == Int(whole.covers(point, road))
+  }
+
+  // It's cut at every driveway and fork, and nowhere else.
+  claim every piece in result { piece.is_unbroken(road) }
+  claim every piece in result {
+    piece.to == whole.to
+      or (piece.to == road.distance(piece.toward) and road.has_driveway_or_fork(piece.toward))
+  }
+
+  proof way_out_splits(road, whole.toward, whole.toward)
+
   var pieces = List<Stretch>(), far = whole.toward, near = whole.toward
   while near != entrance {
     invariant road.distance(near) <= road.distance(far)
@@ -39,10 +70,36 @@ pub fn cut(road: Road, whole: Stretch) -> List<Stretch> {
     invariant total_length(pieces)
       == whole.to.units - road.distance(far).units.clamp(whole.from.units, whole.to.units)
 
+    invariant road.way_out_passes(far, near)
+    invariant far == whole.toward or far == entrance or road.has_driveway_or_fork(far)
+    invariant near != entrance or far == entrance
+    invariant every marker in near..far {
+      if road.way_out_passes(far, marker) { not road.has_driveway_or_fork(marker) }
+    }
+
+    invariant every point: Point {
+      times_covered(pieces, point, road)
+        == Int(whole.covers(point, road) and road.distance(far) <= point.distance)
+    }
+
     proof way_out_goes_on(road, whole.toward, near)
+    proof way_out_goes_on(road, far, near)
+    proof way_out_splits(road, whole.toward, far)
+    prove every marker in 0..far {
+      if road.way_out_passes(far, marker) { marker >= near or marker <= road.previous(near) }
+    } by {
+      way_out_is_one_path(road, far, near, marker)
+    }
 
     near = road.previous(near)
     if near != entrance and not road.is_junction(near) { continue }
+
+    prove every marker in 0..=near {
+      if road.way_out_passes(far, marker) { road.distance(marker) <= road.distance(near) }
+    } by {
+      way_out_is_one_path(road, far, near, marker)
+      way_out_goes_on(road, near, marker)
+    }
 
     from = max(whole.from, road.distance(near))
     to = min(whole.to, road.distance(far))

@@ -104,6 +104,44 @@ pub proof fn way_out_goes_on(road: Road, start: Size, marker: Size) {
   if start != marker { way_out_goes_on(road, road.previous(start), marker) }
 }
 
+// A way out is a single path, which passes its markers in descending order.
+pub proof fn way_out_is_one_path(road: Road, start: Size, far: Size, near: Size) {
+  require start < road.markers.size and road.way_out_passes(start, far)
+  claim road.way_out_passes(far, near) == (road.way_out_passes(start, near) and near <= far)
+  decreases start
+
+  if start != far { way_out_is_one_path(road, road.previous(start), far, near) }
+}
+
+// The smallest bit of road that a sketch can name. It's the thousandth of a unit that starts at
+// `distance`, on the stretch that leads up to `marker`. Only claims use it.
+pub data Point { marker: Size, distance: Distance }
+
+pub spec fn Road.has_point(self, point: Point) -> Bool {
+  0 < point.marker < @markers.size
+    and @distance(@previous(point.marker)) <= point.distance < @distance(point.marker)
+}
+
+pub spec fn Road.way_out_crosses(self, start: Int, point: Point) -> Bool {
+  @has_point(point) and @way_out_passes(start, point.marker)
+}
+
+// Of the points on a way out, those before one of its markers are the ones on that marker's.
+pub proof fn way_out_splits(road: Road, start: Size, marker: Size) {
+  require start < road.markers.size and road.way_out_passes(start, marker)
+  claim every point: Point {
+    road.way_out_crosses(marker, point)
+      == (road.way_out_crosses(start, point) and point.distance < road.distance(marker))
+  } by {
+    way_out_is_one_path(road, start, marker, point.marker)
+    if road.way_out_crosses(marker, point) { way_out_goes_on(road, marker, point.marker) }
+    if road.way_out_crosses(start, point) and marker < point.marker {
+      way_out_is_one_path(road, start, point.marker, marker)
+      way_out_goes_on(road, road.previous(point.marker), marker)
+    }
+  }
+}
+
 // Says for each home whether its way out passes this marker.
 pub fn Road.homes_beyond(self, marker: Size) -> List<Bool> {
   claim result.size == @homes.size
