@@ -1,7 +1,7 @@
 // Divides a repair bill among the homes whose way out crosses the work.
 import ./numbers { Usd }
-import ./pieces { Stretch, cut }
-import ./road { Road, way_out_goes_on }
+import ./pieces { Stretch, cut, times_covered, total_length, unbroken_is_driven_whole }
+import ./road { Point, Road, way_out_goes_on }
 import ./shares { cents_in, share_equally }
 
 // The stretches shouldn't overlap, or the road that they have in common would count twice.
@@ -36,6 +36,24 @@ spec fn Piece.is_paid_by_its_users(self, road: Road) -> Bool {
     }
 }
 
+// Nobody drives over any of the piece for free, and nobody who shares it misses any of it.
+spec fn Piece.is_shared_by_each_points_drivers(self, road: Road) -> Bool {
+  every point: Point {
+    every at, home in road.homes {
+      if @stretch.covers(point, road) {
+        (@shares.get(at) is some(some(_))) == road.way_out_crosses(home.marker, point)
+      }
+    }
+  }
+}
+
+// The cost is less than a cent from `amount * length / whole_length`.
+spec fn Piece.costs_by_length(self, repair: Repair) -> Bool {
+  length = @stretch.to.units - @stretch.from.units
+  whole_length = total_length(repair.stretches)
+  (@cost.units - 1) * whole_length < repair.amount.units * length < (@cost.units + 1) * whole_length
+}
+
 spec fn Piece.is_shared_equally(self) -> Bool {
   every a in @shares {
     every b in @shares {
@@ -59,10 +77,22 @@ spec fn Repair.includes(self, part: Stretch, road: Road) -> Bool {
 fn cut_repair(road: Road, repair: Repair) -> List<Stretch> {
   require repair.stretches.all(stretch => stretch.is_on(road))
   claim result.size > 0
-  claim every part in result { repair.includes(part, road) }
+  claim every part in result { repair.includes(part, road) and part.is_unbroken(road) }
+  claim total_length(result) == total_length(repair.stretches)
+  claim every point: Point {
+    times_covered(result, point, road) == times_covered(repair.stretches, point, road)
+  }
 
   var parts = List<Stretch>()
-  for stretch in repair.stretches { parts.append(cut(road, stretch)) }
+  for at, stretch in repair.stretches {
+    invariant total_length(parts) == total_length(repair.stretches[..at])
+    invariant every point: Point {
+      times_covered(parts, point, road) == times_covered(repair.stretches[..at], point, road)
+    }
+
+    parts.append(cut(road, stretch))
+  }
+
   first_homes = road.first_homes()
   parts.sorted_by(part => (part.from, first_homes[part.toward], part.toward))
 }
@@ -76,6 +106,7 @@ fn share_piece(road: Road, stretch: Stretch, cost: Usd, edit odd_cents: [Int]) -
   }
 
   claim if succeeds { result.ends_by_every_payers_driveway(road) }
+  claim if succeeds and stretch.is_unbroken(road) { result.is_shared_by_each_points_drivers(road) }
 
   is_user = road.homes_beyond(stretch.toward)
   if not is_user.has(true) { fail Unused { stretch } }
@@ -85,6 +116,16 @@ fn share_piece(road: Road, stretch: Stretch, cost: Usd, edit odd_cents: [Int]) -
     if road.way_out_passes(home.marker, stretch.toward) {
       way_out_goes_on(road, home.marker, stretch.toward)
     }
+  }
+
+  prove every point: Point {
+    every home in road.homes {
+      if stretch.is_unbroken(road) and stretch.covers(point, road) {
+        road.way_out_crosses(home.marker, point) == road.way_out_passes(home.marker, stretch.toward)
+      }
+    }
+  } by {
+    unbroken_is_driven_whole(road, stretch, home, point.marker)
   }
 
   Piece { stretch, cost, shares: share_equally(cost, is_user, edit odd_cents) }
@@ -130,6 +171,17 @@ pub fn divide(road: Road, repair: Repair) -> Bill {
         and piece.is_paid_by_its_users(road)
         and piece.is_shared_equally()
         and piece.ends_by_every_payers_driveway(road)
+        and piece.stretch.is_unbroken(road)
+        and piece.is_shared_by_each_points_drivers(road)
+        and piece.costs_by_length(repair)
+    }
+  }
+
+  // The pieces cover all of the work, and nothing else.
+  claim if succeeds {
+    every point: Point {
+      times_covered(result.pieces.map(piece => piece.stretch), point, road)
+        == times_covered(repair.stretches, point, road)
     }
   }
 
@@ -140,6 +192,8 @@ pub fn divide(road: Road, repair: Repair) -> Bill {
   var pieces = List<Piece>()
   var owed = List.filled(road.homes.size, Usd(0)), odd_cents = List.filled(road.homes.size, 0)
   for at, stretch in stretches {
+    invariant pieces.map(piece => piece.stretch) == stretches[..at]
+
     piece = share_piece(road, stretch, costs[at], edit odd_cents)
     add_shares(edit owed, piece)
     pieces.push(piece)

@@ -1,6 +1,6 @@
 // Cuts repaired road into pieces, each of which is used by the same homes from end to end.
 import ./numbers { Distance }
-import ./road { Point, Road, entrance, way_out_goes_on, way_out_is_one_path, way_out_splits }
+import ./road { Home, Point, Road, entrance, way_out_goes_on, way_out_is_one_path, way_out_splits }
 
 // The road between two distances, on the way from the entrance to the marker `toward`.
 pub data Stretch { from: Distance, to: Distance, toward: Size } where 0 <= from < to
@@ -38,8 +38,25 @@ pub spec fn Stretch.is_part_of(self, whole: Stretch, road: Road) -> Bool {
   whole.from <= @from and @to <= whole.to and road.way_out_passes(whole.toward, @toward)
 }
 
-spec fn total_length(stretches: [Stretch]) -> Int {
+pub spec fn total_length(stretches: [Stretch]) -> Int {
   stretches.sum(stretch => stretch.to.units - stretch.from.units)
+}
+
+// Whoever drives over one point of an unbroken stretch has come from its `toward` or beyond.
+pub proof fn unbroken_is_driven_whole(road: Road, stretch: Stretch, home: Home, marker: Size) {
+  require stretch.is_on(road) and stretch.is_unbroken(road) and road.homes.has(home)
+  require road.way_out_passes(stretch.toward, marker) and stretch.from < road.distance(marker)
+  claim road.way_out_passes(home.marker, marker) == road.way_out_passes(home.marker, stretch.toward)
+  decreases stretch.toward - marker
+
+  if road.way_out_passes(home.marker, stretch.toward) {
+    way_out_is_one_path(road, home.marker, stretch.toward, marker)
+  } else if road.way_out_passes(home.marker, marker) {
+    // There's no junction at the marker, so both ways go on to the same one.
+    next = road.next_toward(stretch.toward, marker)
+    prove road.next_toward(home.marker, marker) == next
+    unbroken_is_driven_whole(road, stretch, home, next)
+  }
 }
 
 // Cuts a stretch at every driveway and fork, and returns the pieces from the far end inward. The

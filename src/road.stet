@@ -113,13 +113,23 @@ pub proof fn way_out_is_one_path(road: Road, start: Size, far: Size, near: Size)
   if start != far { way_out_is_one_path(road, road.previous(start), far, near) }
 }
 
+// The marker that comes just after `marker`, on the way in to `start`.
+pub spec fn Road.next_toward(self, start: Size, marker: Size) -> Size {
+  require start < @markers.size and start != marker and @way_out_passes(start, marker)
+  claim marker < result <= start and @previous(result) == marker and @way_out_passes(start, result)
+  decreases start
+
+  if @previous(start) == marker { start } else { @next_toward(@previous(start), marker) }
+}
+
 // The smallest bit of road that a sketch can name. It's the thousandth of a unit that starts at
 // `distance`, on the stretch that leads up to `marker`. Only claims use it.
 pub data Point { marker: Size, distance: Distance }
 
 pub spec fn Road.has_point(self, point: Point) -> Bool {
-  0 < point.marker < @markers.size
-    and @distance(@previous(point.marker)) <= point.distance < @distance(point.marker)
+  if not (0 < point.marker < @markers.size) { return false }
+  end = @markers[point.marker]
+  @markers[end.previous].distance <= point.distance < end.distance
 }
 
 pub spec fn Road.way_out_crosses(self, start: Int, point: Point) -> Bool {
