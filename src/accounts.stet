@@ -3,12 +3,21 @@ import unicode
 import ./bills { Bill, Repair, Unused, divide }
 import ./brackets { Bracket, read_brackets }
 import ./numbers { Usd, distance_text }
-import ./road { Road }
+import ./pieces { times_covered }
+import ./road { Point, Road }
 import ./sketch { Sketch, problem, read_sketch }
 import ./trace { Layout, trace_road }
 
 // `total` is the sum of the bills. It fits in a Usd, so any household's sum does too.
-pub data Accounts { sketch: Sketch, layout: Layout, bills: List<Bill>, total: Usd }
+pub type Accounts {
+  pub readonly sketch: Sketch,
+  pub readonly layout: Layout,
+  pub readonly bills: List<Bill>,
+  pub readonly total: Usd,
+}
+  claim every bill in @bills {
+    bill.is_fair(@layout.road) and bill.charges_no_road_twice(@layout.road)
+  }
 
 pub fn Accounts.owed_by(self, home: Size) -> Usd { @bills.sum(bill => bill.owed[home]) }
 
@@ -38,7 +47,13 @@ fn amount_of(group: [Bracket]) -> Usd {
 }
 
 fn check_no_overlap(road: Road, group: [Bracket]) {
+  claim succeeds == every point: Point { group.count(it => it.stretch.covers(point, road)) <= 1 }
+
   for index, bracket in group {
+    invariant every point: Point {
+      group[..index].count(it => it.stretch.covers(point, road)) <= 1
+    }
+
     if group[..index].first_where(it => it.stretch.overlaps(bracket.stretch, road)) is some(other) {
       fail problem(
         bracket.at,
@@ -49,6 +64,11 @@ fn check_no_overlap(road: Road, group: [Bracket]) {
 }
 
 fn bill_for(road: Road, group: [Bracket]) -> Bill {
+  claim if succeeds { result.is_fair(road) and result.charges_no_road_twice(road) }
+  claim if succeeds {
+    result.repair.stretches == group.map(bracket => bracket.stretch)
+  }
+
   check_no_overlap(road, group)
   stretches = group.map(bracket => bracket.stretch)
   repair = Repair { name: group[0].name, amount: amount_of(group), stretches }

@@ -72,6 +72,47 @@ spec fn Repair.includes(self, part: Stretch, road: Road) -> Bool {
   part.is_on(road) and any whole in @stretches { part.is_part_of(whole, road) }
 }
 
+spec fn Piece.is_fair(self, repair: Repair, road: Road) -> Bool {
+  repair.includes(@stretch, road)
+    and @stretch.is_unbroken(road)
+    and @costs_by_length(repair)
+    and @is_paid_by_its_users(road)
+    and @is_shared_by_each_points_drivers(road)
+    and @is_shared_equally()
+    and @ends_by_every_payers_driveway(road)
+}
+
+// The households' shares add up to the bill, to the cent.
+spec fn Bill.adds_up(self, road: Road) -> Bool {
+  @owed.size == road.homes.size and @owed.sum(it => it.units) == @repair.amount.units
+}
+
+// A household owes its shares of the pieces, and nothing more.
+spec fn Bill.asks_only_for_shares(self) -> Bool {
+  every home, total in @owed { total.units == @pieces.sum(piece => piece.cents_from(home)) }
+}
+
+// The pieces cover all of the work, and nothing else.
+spec fn Bill.covers_the_work(self, road: Road) -> Bool {
+  every point: Point {
+    times_covered(@pieces.map(piece => piece.stretch), point, road)
+      == times_covered(@repair.stretches, point, road)
+  }
+}
+
+pub spec fn Bill.is_fair(self, road: Road) -> Bool {
+  @adds_up(road)
+    and @asks_only_for_shares()
+    and @covers_the_work(road)
+    and every piece in @pieces { piece.is_fair(@repair, road) }
+}
+
+pub spec fn Bill.charges_no_road_twice(self, road: Road) -> Bool {
+  every point: Point {
+    times_covered(@pieces.map(piece => piece.stretch), point, road) <= 1
+  }
+}
+
 // Returns the pieces of a repair, from the entrance outward. The order settles which piece gets a
 // leftover cent, so branches go by their homes. Their markers' numbers depend on the drawing.
 fn cut_repair(road: Road, repair: Repair) -> List<Stretch> {
@@ -145,44 +186,12 @@ fn add_shares(edit owed: [Usd], piece: Piece) {
 
 pub fn divide(road: Road, repair: Repair) -> Bill {
   require repair.stretches.all(stretch => stretch.is_on(road))
-  claim if succeeds {
-    result.repair == repair and result.owed.size == road.homes.size
-  }
+  claim if succeeds { result.repair == repair and result.is_fair(road) }
 
   // A repair is only refused if no home uses some part of it.
   claim if fails Unused { stretch } {
     repair.includes(stretch, road)
       and not road.homes.any(home => road.way_out_passes(home.marker, stretch.toward))
-  }
-
-  // The households' shares add up to the bill, to the cent.
-  claim if succeeds { result.owed.sum(it => it.units) == repair.amount.units }
-
-  // A household owes its shares of the pieces, and nothing more.
-  claim if succeeds {
-    every home, total in result.owed {
-      total.units == result.pieces.sum(piece => piece.cents_from(home))
-    }
-  }
-
-  claim if succeeds {
-    every piece in result.pieces {
-      repair.includes(piece.stretch, road)
-        and piece.is_paid_by_its_users(road)
-        and piece.is_shared_equally()
-        and piece.ends_by_every_payers_driveway(road)
-        and piece.stretch.is_unbroken(road)
-        and piece.is_shared_by_each_points_drivers(road)
-        and piece.costs_by_length(repair)
-    }
-  }
-
-  // The pieces cover all of the work, and nothing else.
-  claim if succeeds {
-    every point: Point {
-      times_covered(result.pieces.map(piece => piece.stretch), point, road)
-        == times_covered(repair.stretches, point, road)
-    }
   }
 
   stretches = cut_repair(road, repair)
@@ -193,8 +202,16 @@ pub fn divide(road: Road, repair: Repair) -> Bill {
   var owed = List.filled(road.homes.size, Usd(0)), odd_cents = List.filled(road.homes.size, 0)
   for at, stretch in stretches {
     invariant pieces.map(piece => piece.stretch) == stretches[..at]
+    invariant owed.size == road.homes.size
+    invariant owed.sum(it => it.units) == costs[..at].sum(it => it.units)
+    invariant every home, total in owed {
+      total.units == pieces.sum(piece => piece.cents_from(home))
+    }
+
+    invariant every piece in pieces { piece.is_fair(repair, road) }
 
     piece = share_piece(road, stretch, costs[at], edit odd_cents)
+    prove piece.costs_by_length(repair)
     add_shares(edit owed, piece)
     pieces.push(piece)
   }

@@ -144,6 +144,10 @@ fn check_not_on_driveway(road: Road, alongside: [Size], wording: Wording, at: Po
 
 // Returns the sketch's brackets in reading order.
 pub fn read_brackets(sketch: Sketch, layout: Layout) -> List<Bracket> {
+  claim if succeeds {
+    every bracket in result { bracket.stretch.is_on(layout.road) }
+  }
+
   var leads_to = Map<Position, Size>()
   for marker, cells in layout.stretches {
     for at in cells { leads_to[at] = marker }

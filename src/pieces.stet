@@ -30,8 +30,18 @@ pub spec fn Stretch.is_unbroken(self, road: Road) -> Bool {
 
 // Whether two stretches have some road in common. Meeting end to end doesn't count.
 pub fn Stretch.overlaps(self, other: Stretch, road: Road) -> Bool {
-  parting = road.distance(road.parting(@toward, other.toward))
-  max(@from, other.from) < min(min(@to, other.to), parting)
+  require @is_on(road) and other.is_on(road)
+  claim result == any point: Point { @covers(point, road) and other.covers(point, road) }
+
+  parting = road.parting(@toward, other.toward)
+  start = max(@from, other.from)
+  proof way_out_splits(road, parting, parting)
+  prove if start < min(min(@to, other.to), road.distance(parting)) {
+    @covers(road.point_at(parting, start), road)
+      and other.covers(road.point_at(parting, start), road)
+  }
+
+  start < min(min(@to, other.to), road.distance(parting))
 }
 
 pub spec fn Stretch.is_part_of(self, whole: Stretch, road: Road) -> Bool {

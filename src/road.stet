@@ -136,6 +136,16 @@ pub spec fn Road.way_out_crosses(self, start: Int, point: Point) -> Bool {
   @has_point(point) and @way_out_passes(start, point.marker)
 }
 
+// The point of a way out that's at a given distance.
+pub spec fn Road.point_at(self, start: Size, distance: Distance) -> Point {
+  require start < @markers.size and 0 <= distance < @distance(start)
+  claim result.distance == distance and @way_out_crosses(start, result)
+  decreases start
+
+  if distance < @distance(@previous(start)) { return @point_at(@previous(start), distance) }
+  Point { marker: start, distance }
+}
+
 // Of the points on a way out, those before one of its markers are the ones on that marker's.
 pub proof fn way_out_splits(road: Road, start: Size, marker: Size) {
   require start < road.markers.size and road.way_out_passes(start, marker)
