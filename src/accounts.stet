@@ -18,21 +18,58 @@ pub type Accounts {
   claim every bill in @bills {
     bill.is_fair(@layout.road) and bill.charges_no_road_twice(@layout.road)
   }
+  claim @total.units == @bills.sum(bill => bill.repair.amount.units)
 
-pub fn Accounts.owed_by(self, home: Size) -> Usd { @bills.sum(bill => bill.owed[home]) }
+spec fn Accounts.cents_from(self, home: Int) -> Int {
+  @bills.sum(bill => (bill.owed.get(home) else 0).units)
+}
+
+pub fn Accounts.owed_by(self, home: Size) -> Usd {
+  claim result.units == @cents_from(home)
+
+  @bills.sum(bill => bill.owed[home])
+}
+
+// What the households owe in all adds up to the total of the bills.
+pub proof fn totals_add_up(accounts: Accounts) {
+  claim range_list(0, accounts.layout.road.homes.size).sum(home => accounts.cents_from(home))
+    == accounts.total.units
+
+  sum_by_rows_or_columns(
+    range_list(0, accounts.layout.road.homes.size),
+    accounts.bills,
+    (home, bill) => (bill.owed.get(home) else 0).units,
+    home => accounts.cents_from(home),
+    bill => bill.repair.amount.units,
+  )
+}
+
+spec fn cents_written(brackets: [Bracket]) -> Int {
+  brackets.sum(bracket => (bracket.amount else 0).units)
+}
 
 // Brackets with the same name are one repair. The repairs are in reading order.
-fn group_by_name(take brackets: List<Bracket>) -> List<List<Bracket>> {
-  var groups = Map<Text, List<Bracket>>()
-  for bracket in take brackets {
-    groups.get_or_insert(unicode.name_key(bracket.name), []).push(bracket)
+fn group_by_name(brackets: [Bracket]) -> List<List<Bracket>> {
+  claim result.sum(group => cents_written(group)) == cents_written(brackets)
+  claim every bracket in brackets {
+    any group in result { group.has(bracket) }
   }
 
+  groups = brackets.group_by(bracket => unicode.name_key(bracket.name))
+  proof sum_by_groups(
+    brackets,
+    bracket => unicode.name_key(bracket.name),
+    groups,
+    bracket => (bracket.amount else 0).units,
+  )
   groups.values()
 }
 
 // An amount that's written twice could be one bill or two, so it's refused.
 fn amount_of(group: [Bracket]) -> Usd {
+  claim succeeds == (group.count(bracket => bracket.amount is not none) == 1)
+  claim if succeeds { result.units == cents_written(group) }
+
   priced = group.filter(bracket => bracket.amount is not none)
   if priced is [first, second, ..] {
     fail problem(
@@ -83,11 +120,26 @@ fn bill_for(road: Road, group: [Bracket]) -> Bill {
   }
 }
 
-pub fn read_accounts(text: Str) -> Accounts {
-  sketch = read_sketch(text)
-  layout = trace_road(sketch)
+fn charge(take sketch: Sketch, take layout: Layout, brackets: [Bracket]) -> Accounts {
+  claim if succeeds { result.layout == old layout }
+
+  // No amount or stretch that was read from a bracket is left out.
+  claim if succeeds { result.total.units == cents_written(brackets) }
+  claim if succeeds {
+    every bracket in brackets {
+      any bill in result.bills { bill.repair.stretches.has(bracket.stretch) }
+    }
+  }
+
   var bills = List<Bill>(), total = Usd(0)
-  for group in group_by_name(read_brackets(sketch, layout)) {
+  groups = group_by_name(brackets)
+  for at, group in groups {
+    invariant total.units == groups[..at].sum(done => cents_written(done))
+    invariant bills.size == at
+    invariant every done, bill in bills {
+      bill.repair.stretches == groups[done].map(bracket => bracket.stretch)
+    }
+
     bill = bill_for(layout.road, group)
     total = total.checked_add(bill.repair.amount)
       else fail problem(group[0].at, "with this one, the bills are too large to add up")
@@ -95,4 +147,11 @@ pub fn read_accounts(text: Str) -> Accounts {
   }
 
   Accounts { sketch, layout, bills, total }
+}
+
+pub fn read_accounts(text: Str) -> Accounts {
+  sketch = read_sketch(text)
+  layout = trace_road(sketch)
+  brackets = read_brackets(sketch, layout)
+  charge(sketch, layout, brackets)
 }
