@@ -39,8 +39,19 @@ pub fn Road.new() -> Road {
   Road { markers: [Marker { distance: 0, previous: entrance }], homes: [] }
 }
 
-pub fn Road.distance(self, marker: Size) -> Distance { @markers[marker].distance }
-pub fn Road.previous(self, marker: Size) -> Size { @markers[marker].previous }
+pub fn Road.distance(self, marker: Size) -> Distance {
+  require marker < @markers.size
+  claim never panics
+
+  @markers[marker].distance
+}
+
+pub fn Road.previous(self, marker: Size) -> Size {
+  require marker < @markers.size
+  claim never panics
+
+  @markers[marker].previous
+}
 
 // Adds a marker beyond `previous`, and returns its number.
 pub fn Road.add_marker(edit self, previous: Size, distance: Distance) -> Size {

@@ -3,10 +3,28 @@ import ./road { entrance }
 import ./sketch { Position, Sketch }
 import ./trace { Layout }
 
+spec fn is_drawn_on_way_out(layout: Layout, start: Size, at: Position) -> Bool {
+  any marker in 1..layout.stretches.size {
+    layout.road.way_out_passes(start, marker) and layout.stretches[marker].has(at)
+  }
+}
+
 // Returns the cells of a home's driveway, and of the road from there to the entrance.
 fn route_cells(layout: Layout, home: Size) -> Set<Position> {
+  claim every at: Position {
+    result.has(at)
+      == (layout.driveways[home].cells.has(at)
+        or is_drawn_on_way_out(layout, layout.road.homes[home].marker, at))
+  }
+
   var cells = Set.of(layout.driveways[home].cells), marker = layout.road.homes[home].marker
   while marker != entrance {
+    invariant every at: Position {
+      (cells.has(at) or is_drawn_on_way_out(layout, marker, at))
+        == (layout.driveways[home].cells.has(at)
+          or is_drawn_on_way_out(layout, layout.road.homes[home].marker, at))
+    }
+
     cells.extend(layout.stretches[marker])
     marker = layout.road.previous(marker)
   }
