@@ -148,6 +148,10 @@ pub fn read_brackets(sketch: Sketch, layout: Layout) -> List<Bracket> {
     every bracket in result { bracket.stretch.is_on(layout.road) }
   }
 
+  claim if succeeds {
+    result.size == sketch.labels.count(label => label.meaning is :bracket(_))
+  }
+
   var leads_to = Map<Position, Size>()
   for marker, cells in layout.stretches {
     for at in cells { leads_to[at] = marker }

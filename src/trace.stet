@@ -73,6 +73,13 @@ fn find_links(sketch: Sketch, origin: Size) -> List<Link> {
 
 // Adds the marker that a line leads to, and returns its number.
 fn Layout.add_stretch(edit self, sketch: Sketch, previous: Size, line: Line) -> Size {
+  // It goes on the road just as it's written, so one that decreases can't be mended or skipped.
+  claim if succeeds {
+    sketch.labels[line.end].meaning == :marker(@road.distance(result))
+      and @road.previous(result) == previous
+      and @road.distance(previous) <= @road.distance(result)
+  }
+
   end = sketch.labels[line.end]
   :marker(distance) = end.meaning else panic("a stretch leads to a marker")
 
