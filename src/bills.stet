@@ -125,14 +125,7 @@ fn cut_repair(road: Road, repair: Repair) -> List<Stretch> {
   }
 
   var parts = List<Stretch>()
-  for at, stretch in repair.stretches {
-    invariant total_length(parts) == total_length(repair.stretches[..at])
-    invariant every point: Point {
-      times_covered(parts, point, road) == times_covered(repair.stretches[..at], point, road)
-    }
-
-    parts.append(cut(road, stretch))
-  }
+  for stretch in repair.stretches { parts.append(cut(road, stretch)) }
 
   first_homes = road.first_homes()
   parts.sorted_by(part => (part.from, first_homes[part.toward], part.toward))
@@ -202,13 +195,7 @@ pub fn divide(road: Road, repair: Repair) -> Bill {
   var owed = List.filled(road.homes.size, Usd(0)), odd_cents = List.filled(road.homes.size, 0)
   for at, stretch in stretches {
     invariant pieces.map(piece => piece.stretch) == stretches[..at]
-    invariant owed.size == road.homes.size
     invariant owed.sum(it => it.units) == costs[..at].sum(it => it.units)
-    invariant every home, total in owed {
-      total.units == pieces.sum(piece => piece.cents_from(home))
-    }
-
-    invariant every piece in pieces { piece.is_fair(repair, road) }
 
     piece = share_piece(road, stretch, costs[at], edit odd_cents)
     prove piece.costs_by_length(repair)

@@ -88,15 +88,13 @@ pub fn cut(road: Road, whole: Stretch) -> List<Stretch> {
       or (piece.to == road.distance(piece.toward) and road.has_driveway_or_fork(piece.toward))
   }
 
-  proof way_out_splits(road, whole.toward, whole.toward)
-
   var pieces = List<Stretch>(), far = whole.toward, near = whole.toward
   while near != entrance {
     invariant road.distance(near) <= road.distance(far)
-    invariant road.way_out_passes(whole.toward, near) and road.way_out_passes(whole.toward, far)
     invariant total_length(pieces)
       == whole.to.units - road.distance(far).units.clamp(whole.from.units, whole.to.units)
 
+    // The next piece runs from `far` in to `near`, and has met no junction yet.
     invariant road.way_out_passes(far, near)
     invariant far == whole.toward or far == entrance or road.has_driveway_or_fork(far)
     invariant near != entrance or far == entrance
@@ -104,13 +102,13 @@ pub fn cut(road: Road, whole: Stretch) -> List<Stretch> {
       if road.way_out_passes(far, marker) { not road.has_driveway_or_fork(marker) }
     }
 
+    // All of the work beyond `far` is in the pieces already.
     invariant every point: Point {
       times_covered(pieces, point, road)
         == Int(whole.covers(point, road) and road.distance(far) <= point.distance)
     }
 
     proof way_out_goes_on(road, whole.toward, near)
-    proof way_out_goes_on(road, far, near)
     proof way_out_splits(road, whole.toward, far)
     prove every marker in 0..far {
       if road.way_out_passes(far, marker) { marker >= near or marker <= road.previous(near) }
@@ -124,7 +122,6 @@ pub fn cut(road: Road, whole: Stretch) -> List<Stretch> {
     prove every marker in 0..=near {
       if road.way_out_passes(far, marker) { road.distance(marker) <= road.distance(near) }
     } by {
-      way_out_is_one_path(road, far, near, marker)
       way_out_goes_on(road, near, marker)
     }
 

@@ -165,9 +165,7 @@ pub proof fn way_out_splits(road: Road, start: Size, marker: Size) {
       == (road.way_out_crosses(start, point) and point.distance < road.distance(marker))
   } by {
     way_out_is_one_path(road, start, marker, point.marker)
-    if road.way_out_crosses(marker, point) { way_out_goes_on(road, marker, point.marker) }
     if road.way_out_crosses(start, point) and marker < point.marker {
-      way_out_is_one_path(road, start, point.marker, marker)
       way_out_goes_on(road, road.previous(point.marker), marker)
     }
   }
