@@ -48,6 +48,12 @@ spec fn cents_written(brackets: [Bracket]) -> Int {
   brackets.sum(bracket => (bracket.amount else 0).units)
 }
 
+spec fn Accounts.leaves_out_none_of(self, brackets: [Bracket]) -> Bool {
+  @total.units == cents_written(brackets) and every bracket in brackets {
+    any bill in @bills { bill.repair.stretches.has(bracket.stretch) }
+  }
+}
+
 // Brackets with the same name are one repair. The repairs are in reading order.
 fn group_by_name(brackets: [Bracket]) -> List<List<Bracket>> {
   claim result.sum(group => cents_written(group)) == cents_written(brackets)
@@ -104,6 +110,7 @@ fn bill_for(road: Road, group: [Bracket]) -> Bill {
   claim if succeeds { result.is_fair(road) and result.charges_no_road_twice(road) }
   claim if succeeds {
     result.repair.stretches == group.map(bracket => bracket.stretch)
+      and result.repair.amount.units == cents_written(group)
   }
 
   check_no_overlap(road, group)
@@ -121,15 +128,11 @@ fn bill_for(road: Road, group: [Bracket]) -> Bill {
 }
 
 fn charge(take sketch: Sketch, take layout: Layout, brackets: [Bracket]) -> Accounts {
-  claim if succeeds { result.layout == old layout }
-
-  // No amount or stretch that was read from a bracket is left out.
-  claim if succeeds { result.total.units == cents_written(brackets) }
   claim if succeeds {
-    every bracket in brackets {
-      any bill in result.bills { bill.repair.stretches.has(bracket.stretch) }
-    }
+    identical(result.sketch, old sketch) and identical(result.layout, old layout)
   }
+
+  claim if succeeds { result.leaves_out_none_of(brackets) }
 
   var bills = List<Bill>(), total = Usd(0)
   groups = group_by_name(brackets)
@@ -150,6 +153,10 @@ fn charge(take sketch: Sketch, take layout: Layout, brackets: [Bracket]) -> Acco
 }
 
 pub fn read_accounts(text: Str) -> Accounts {
+  claim if succeeds {
+    result.leaves_out_none_of(read_brackets(result.sketch, result.layout))
+  }
+
   sketch = read_sketch(text)
   layout = trace_road(sketch)
   brackets = read_brackets(sketch, layout)
