@@ -102,20 +102,52 @@ home isn't joined to it, a bracket's road is uncertain, or no home lies beyond s
 
 ## What's proved, and what's tested
 
-Proved, for any road and repair once they've been read from the sketch:
+The proofs start from the road and the brackets as they were read from the drawing, and stop at the
+amounts that are handed over for printing.
 
-- The households' shares add up to each bill, to the cent.
-- A household owes only its shares of pieces of the repair. Each of those pieces is on its own way
-  out, and ends at or before its driveway.
-- Every home beyond a piece shares it, and their shares are within a cent of each other.
-- Dividing a bill is refused only if it has a piece that no home lies beyond.
-- A marker can be added to the road if and only if it's no less than the one before it.
+Proved, for every sketch that's accepted:
 
-Only tested: reading and tracing the drawing, the limit on a repair's name, matching brackets to the
-road, cutting at exactly the driveways and forks, pricing pieces by length, adding up several bills,
-and all that's printed, including the highlighted route. Besides examples, the tests draw random
-roads and compare their statements with a model that follows each foot of the work, and run a road of
-1,000 homes. They also fill a bracket with up to four words, stretches and amounts in every order,
-and check that each stretch and amount is charged, or else the sketch is refused.
+- The households' shares add up to each bill, to the cent. Their totals add up to all the bills.
+- Every bracket is read. The stretch that's found for it is in a bill, and the bills add up to the
+  amounts that were read.
+- A bill's pieces cover all of its work and nothing else, and no road is in it twice.
+- No piece has a driveway or a fork inside it.
+- Each piece's cost is less than a cent from its exact part of the bill, by length.
+- A piece is shared by exactly the homes that drive over it, and each of them drives over all of it.
+  So nobody goes free, or pays for road past their driveway or on a branch that they don't use.
+- The shares of a piece are within a cent of each other, and a household owes only its shares.
+- No marker on the traced road is less than the one before it.
 
-Overflow and indexes are checked at run time wherever the compiler hasn't ruled out a mistake.
+Also proved, of single steps:
+
+- A traced marker goes on the road with the distance that was read for it. The road takes it if and
+  only if it's no less than the one before it.
+- A bracket's stretch is cut only at driveways and forks.
+- The check for overlap refuses a bill's brackets only if they have some road in common. Dividing a
+  bill is refused only if it has a piece that no home lies beyond.
+- The cells that are picked for a home's route are just those that were traced for its driveway and
+  for the road on its way out. Drawing them is only tested.
+
+Only tested:
+
+- Reading and tracing the drawing, including that no home or marker is left out, and that a sketch
+  that can't be read in just one way is refused.
+- Reading a bracket's words, the limit on a repair's name, which road a bracket means, refusing one
+  beside a driveway, and which brackets make one bill.
+- Who gets a leftover cent, and that the way a road is drawn never moves one.
+- That a sound sketch is accepted, and all that's printed.
+
+Besides examples, the tests:
+
+- Draw random roads in all eight directions, with up to three bills. They compare the summary and
+  every statement with a model, to the cent, and the shares with a second model that follows each
+  foot of the work. These roads have at most ten markers and one home at each, and every bracket is
+  beside the stretch where its work ends.
+- Make one-character slips at every place in a sketch, and check that every home and amount is still
+  counted, or else the sketch is refused.
+- Fill a bracket with up to four words, stretches and amounts in every order, and check that each
+  stretch and amount is charged, or else the sketch is refused.
+- Run a road of 1,000 homes through the built program.
+
+Overflow, indexes and what a function requires of its caller are checked at run time wherever the
+compiler hasn't ruled out a mistake.
