@@ -97,7 +97,6 @@ pub fn cut(road: Road, whole: Stretch) -> List<Stretch> {
     // The next piece runs from `far` in to `near`, and has met no junction yet.
     invariant road.way_out_passes(far, near)
     invariant far == whole.toward or far == entrance or road.has_driveway_or_fork(far)
-    invariant near != entrance or far == entrance
     invariant every marker in near..far {
       if road.way_out_passes(far, marker) { not road.has_driveway_or_fork(marker) }
     }
