@@ -88,6 +88,24 @@ test "a bracket is refused unless its road is certain" {
   expect on_fork(beside: "[A 0-421]") == "this repair runs to 421, but its branch ends at 420"
 }
 
+test "a bracket that's beside one branch's line and another's marker is refused" {
+  expect located([
+    `ENTRANCE--200-------------------------------600..(Diaz)`,
+    `           |  [Culvert 300-400 $500]`,
+    `           +--400..(Chen)`,
+  ]).starts_with("this bracket is beside two branches")
+
+  // The work may lie on either side of the marker.
+  expect located([
+    `ENTRANCE--200--+`,
+    `           |   |`,
+    `           |   +-------------------------600..(Diaz)`,
+    "          400 [Culvert {each("380-400", "400-420")} $500]",
+    `           |`,
+    `          500..(Chen)`,
+  ]).starts_with("this bracket is beside two branches")
+}
+
 test "a driveway isn't part of the road" {
   expect located([`             [A 0-5]`, `ENTRANCE--5-----------(B)`])
     .starts_with("put this bracket right beside the road")
