@@ -37,6 +37,9 @@
 - In the limit on a repair's name, a digit is 0 to 9 and a hyphen is `-`, as they are in distances.
 - A marker may repeat the distance before it, which makes room to draw more driveways at one spot.
 - A home whose driveway is at the start of a repair doesn't share it. One at its end does.
+- A bracket means the road beside it that has some of its distances, and is refused if two branches
+  do. A marker counts for the road on both sides of it, unless it's on the way in to the work, as a
+  fork is. A bracket has to be beside a line, and not only a marker.
 - A driveway isn't shared road, so a bracket beside one is refused, even if it's beside the road too.
   The exception is a bracket that's also beside the road, for work that ends at or before that
   driveway's distance, since none of that can be on the driveway.

@@ -77,6 +77,7 @@ written distances count.
 
 - **Put a bracket right beside the road that it's about:** on the line above or below, or at most one
   space to the side. Brackets can be stacked. The work may start and end between markers.
+- **Keep it away from other branches and their markers.** It's refused if it could mean either.
 - **Keep it away from any driveway that the work runs past,** or it's refused, since it could mean
   the driveway. Two spaces to the side is enough.
 - **If the work goes past a fork,** put its bracket beside the branch where it ends.
@@ -143,6 +144,8 @@ Besides examples, the tests:
   every statement with a model, to the cent, and the shares with a second model that follows each
   foot of the work. These roads have at most ten markers and one home at each, and every bracket is
   beside the stretch where its work ends.
+- Put a bracket at every place in one crowded sketch, and check that it's charged to the one branch
+  that it could mean, or else is refused.
 - Make one-character slips at every place in a sketch, and check that every home and amount is still
   counted, or else the sketch is refused.
 - Fill a bracket with up to four words, stretches and amounts in every order, and check that each

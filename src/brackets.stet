@@ -4,7 +4,7 @@ import unicode
 import ./numbers { Distance, Usd, distance_text, read_distance, read_money }
 import ./pieces { Stretch }
 import ./road { Road }
-import ./sketch { Label, Position, Sketch, problem }
+import ./sketch { Label, Position, Problem, Sketch, problem }
 import ./trace { Layout }
 
 pub data Bracket { at: Position, name: Text, amount: Usd?, stretch: Stretch }
@@ -77,16 +77,22 @@ fn cells_alongside(sketch: Sketch, bracket: Label) -> List<Position> {
 
 fn span_text(from: Distance, to: Distance) -> Text { "{distance_text(from)}-{distance_text(to)}" }
 
+// Whether the work's distances take in some of the stretch that leads up to `marker`.
+fn Wording.could_be_on(self, road: Road, marker: Size) -> Bool {
+  road.distance(road.previous(marker)) < @to and @from < road.distance(marker)
+}
+
+fn beside_two_branches(at: Position) -> Problem {
+  problem(at, "this bracket is beside two branches; move it away from the one that it isn't for")
+}
+
 // Picks the farthest of the stretches alongside that the work is on. Each is named by the marker
 // that it leads up to.
 fn pick_branch(road: Road, alongside: [Size], wording: Wording, at: Position) -> Size {
   [first, ..] = alongside
     else fail problem(at, "put this bracket right beside the road, between two distance markers")
 
-  worked_on = alongside.filter(marker => {
-    road.distance(road.previous(marker)) < wording.to and wording.from < road.distance(marker)
-  })
-
+  worked_on = alongside.filter(marker => wording.could_be_on(road, marker))
   farthest = worked_on.max() else {
     drawn = span_text(road.distance(road.previous(first)), road.distance(first))
     fail problem(
@@ -96,10 +102,7 @@ fn pick_branch(road: Road, alongside: [Size], wording: Wording, at: Position) ->
   }
 
   if worked_on.any(marker => road.parting(marker, farthest) != marker) {
-    fail problem(
-      at,
-      "this bracket is beside two branches; move it away from the one that it isn't for",
-    )
+    fail beside_two_branches(at)
   }
 
   farthest
@@ -126,6 +129,24 @@ fn marker_past(road: Road, start: Size, end: Distance, at: Position) -> Size {
   }
 
   marker
+}
+
+// A marker is part of its branch, so a bracket beside one could mean the road on either side of it.
+// Those on the way in to `toward` raise no doubt, which lets a long bracket reach past a fork.
+fn check_not_on_other_branch(
+  road: Road,
+  alongside: [Size],
+  toward: Size,
+  wording: Wording,
+  at: Position,
+) {
+  for marker in alongside {
+    if road.parting(marker, toward) == marker { continue }
+    if wording.could_be_on(road, marker)
+        or road.markers[marker].onward.any(next => wording.could_be_on(road, next)) {
+      fail beside_two_branches(at)
+    }
+  }
 }
 
 // A driveway leaves the road as a branch does, so work that runs past its marker could be on it.
@@ -157,6 +178,11 @@ pub fn read_brackets(sketch: Sketch, layout: Layout) -> List<Bracket> {
     for at in cells { leads_to[at] = marker }
   }
 
+  var marker_at = Map<Position, Size>()
+  for index, marker in layout.marker_of_label {
+    for at in sketch.labels[index].positions() { marker_at[at] = marker }
+  }
+
   var driveway_of = Map<Position, Size>()
   for home, driveway in layout.driveways {
     for at in driveway.cells { driveway_of[at] = home }
@@ -167,10 +193,12 @@ pub fn read_brackets(sketch: Sketch, layout: Layout) -> List<Bracket> {
     :bracket(text) = label.meaning else continue
     wording = read_wording(text, label.at)
     alongside = cells_alongside(sketch, label)
-    markers = alongside.filter_map(at => leads_to.get(at))
+    stretches = alongside.filter_map(at => leads_to.get(at))
+    markers = alongside.filter_map(at => marker_at.get(at))
     homes = alongside.filter_map(at => driveway_of.get(at))
-    branch = pick_branch(layout.road, markers, wording, label.at)
+    branch = pick_branch(layout.road, stretches, wording, label.at)
     toward = marker_past(layout.road, branch, wording.to, label.at)
+    check_not_on_other_branch(layout.road, markers, toward, wording, label.at)
     check_not_on_driveway(layout.road, homes, wording, label.at)
     stretch = Stretch { from: wording.from, to: wording.to, toward }
     brackets.push(Bracket { at: label.at, name: wording.name, amount: wording.amount, stretch })

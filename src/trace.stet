@@ -8,8 +8,9 @@ import ./sketch { Position, Problem, Sketch, problem }
 // The road, and where each part of it is drawn.
 pub data Layout {
   road: Road,
-  stretches: List<List<Position>>,  // For each marker, the cells of the line that leads up to it.
-  driveways: List<Line>,            // One for each home.
+  stretches: List<List<Position>>,   // For each marker, the cells of the line that leads up to it.
+  driveways: List<Line>,             // One for each home.
+  marker_of_label: Map<Size, Size>,  // By the index of the marker's label.
 }
 
 // A line, and the index of the label at its end that's nearer the entrance.
@@ -125,15 +126,17 @@ fn Layout.add_homes(edit self, sketch: Sketch, take driveways: List<Driveway>) {
 
 pub fn trace_road(sketch: Sketch) -> Layout {
   origin = find_entrance(sketch)
-  var layout = Layout { road: Road(), stretches: [[]], driveways: [] }
-  var marker_of_label = Map<Size, Size>(), driveways = List<Driveway>()
-  marker_of_label[origin] = entrance
+  var layout = Layout { road: Road(), stretches: [[]], driveways: [], marker_of_label: Map() }
+  var driveways = List<Driveway>()
+  layout.marker_of_label[origin] = entrance
   for link in find_links(sketch, origin) {
-    marker = marker_of_label.get(link.start) else panic("a line's start is reached before it is")
+    marker =
+      layout.marker_of_label.get(link.start) else panic("a line's start is reached before it is")
     if sketch.labels[link.line.end].meaning is :home(name) {
       driveways.push(Driveway { name, marker, line: link.line })
     } else {
-      marker_of_label[link.line.end] = layout.add_stretch(sketch, marker, link.line)
+      added = layout.add_stretch(sketch, marker, link.line)
+      layout.marker_of_label[link.line.end] = added
     }
   }
 
