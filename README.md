@@ -109,8 +109,8 @@ amounts that are handed over for printing.
 Proved, for every sketch that's accepted:
 
 - The households' shares add up to each bill, to the cent. Their totals add up to all the bills.
-- Every bracket is read. The stretch that's found for it is in a bill, and the bills add up to the
-  amounts that were read.
+- As many brackets are read as were drawn. The stretch that's found for each is in a bill, and the
+  bills add up to the amounts that were read.
 - A bill's pieces cover all of its work and nothing else, and no road is in it twice.
 - No piece has a driveway or a fork inside it.
 - Each piece's cost is less than a cent from its exact part of the bill, by length.
@@ -134,7 +134,8 @@ Only tested:
 - Reading and tracing the drawing, including that no home or marker is left out, and that a sketch
   that can't be read in just one way is refused.
 - Reading a bracket's words, the limit on a repair's name, which road a bracket means, refusing one
-  beside a driveway, and which brackets make one bill.
+  beside a driveway or two branches, and which brackets make one bill. So it's only tested that a
+  repair is put on the right branch.
 - Who gets a leftover cent, and that the way a road is drawn never moves one.
 - That a sound sketch is accepted, and all that's printed.
 
