@@ -190,6 +190,156 @@ test "other names may have digits and hyphens, and homes and notes aren't limite
   })
 }
 
+// What the command gives for a bracket on the sketch's second line that's too near Chen's home.
+fn chen_refusal(sketch: [Str], column: Size) -> CommandResult {
+  stderr = """
+    road-costs: line 2, column {column}: this bracket is beside the driveway of (Chen), which isn't shared road; move it away
+      {sketch[1]}
+      {"^".pad_start(column)}
+
+    """
+  CommandResult { exit_code: 1, stderr }
+}
+
+const road_to_diaz = `ENTRANCE--200-------------------------------------600..(Diaz)`
+
+test "a bracket beside a home on another branch is refused, and is pointed at" with scenarios {
+  sketch: List<Str> = [
+    road_to_diaz,
+    each(
+      `           |           [Culvert 300-400 $500]`,
+      `           |           [Gravel 0-600 $900]`,
+    ),
+    each(
+      `           +------400..........................(Chen)`,
+      `           +------400..(Chen)`,
+      `           +------700--------------------------(Chen)`,
+    ),
+  ]
+  with_tool(() => {
+    expect run_command("-", input: sketch.join("\n")) == chen_refusal(sketch, 24)
+    expect run_command("- --home Diaz", input: sketch.join("\n")) == chen_refusal(sketch, 24)
+  })
+}
+
+test "so is one that's a space from that home's name" with scenarios {
+  sketch: List<Str> = [
+    road_to_diaz,
+    `           |             [Gravel 0-600 $900] (Chen)`,
+    `           |                                 :`,
+    `           |                                 :`,
+    `           +--------------------------------700`,
+  ]
+  with_tool(() => {
+    expect run_command("-", input: sketch.join("\n")) == chen_refusal(sketch, 26)
+  })
+}
+
+test "so is one that's stacked on a bracket beside that home" with scenarios {
+  sketch: List<Str> = [
+    road_to_diaz,
+    `           |           [Culvert 300-400 $500]`,
+    `           |           [Ditch 200-300 $90]`,
+    each(`           +------400..........................(Chen)`, `           +------400..(Chen)`),
+  ]
+  with_tool(() => {
+    expect run_command("-", input: sketch.join("\n")) == chen_refusal(sketch, 24)
+  })
+}
+
+test "a bracket that's a line away from a home on another branch is charged" with scenarios {
+  sketch = """
+    ENTRANCE--200-------------------------------------600..(Diaz)
+               |           [Culvert 300-400 $500]
+               |
+               +------400..........................(Chen)
+
+    """
+  stdout = """
+    Statement for Diaz
+    ==================
+    Your driveway meets the road at 600. Your way out is drawn with #.
+
+    ENTRANCE##200#####################################600##*Diaz*
+               |           [Culvert 300-400 $500]
+               |
+               +------400..........................(Chen)
+
+    Culvert, a bill of $500.00: you pay $500.00
+      From   To  Length     Cost  Homes  Your share
+       300  400     100  $500.00      1     $500.00
+
+    You owe $500.00 in all.
+
+    """
+  with_tool(() => {
+    expect run_command("- --home Diaz", input: sketch) == CommandResult { stdout }
+  })
+}
+
+test "no home past a fork is on another branch from work that ends there" with scenarios {
+  sketch = """
+    ENTRANCE--------------------------------200------600..(Diaz)
+       [Gravel 0-200 $300]                   |
+    (Chen)...........................400-----+
+
+    """
+  stdout = """
+    Statement for Chen
+    ==================
+    Your driveway meets the road at 400. Your way out is drawn with #.
+
+    ENTRANCE################################200------600..(Diaz)
+       [Gravel 0-200 $300]                   #
+    *Chen*###########################400######
+
+    Gravel, a bill of $300.00: you pay $150.00
+      From   To  Length     Cost  Homes  Your share
+         0  200     200  $300.00      2     $150.00
+
+    You owe $150.00 in all.
+
+    """
+  with_tool(() => {
+    expect run_command("- --home Chen", input: sketch) == CommandResult { stdout }
+  })
+}
+
+test "a bracket may be beside the name of a home on the way in, or along the work" with scenarios {
+  sketch = """
+            (Ames)
+              :  [Gravel 0-500 $1,000]
+    ENTRANCE-200----------------------------500---------------------------800..(Diaz)
+                                             :  [Ditch 600-800 $90]
+                                          (Brook)
+
+    """
+  stdout = """
+    Statement for Brook
+    ===================
+    Your driveway meets the road at 500. Your way out is drawn with #.
+
+            (Ames)
+              :  [Gravel 0-500 $1,000]
+    ENTRANCE#200############################500---------------------------800..(Diaz)
+                                             #  [Ditch 600-800 $90]
+                                          *Brook*
+
+    Gravel, a bill of $1,000.00: you pay $433.33
+      From   To  Length     Cost  Homes  Your share
+         0  200     200  $400.00      3     $133.33
+       200  500     300  $600.00      2     $300.00
+
+    Ditch, a bill of $90.00: not on your way out
+
+    You owe $433.33 in all.
+
+    """
+  with_tool(() => {
+    expect run_command("- --home Brook", input: sketch) == CommandResult { stdout }
+  })
+}
+
 test "input that isn't a sketch" with scenarios {
   with_tool(() => {
     write_file("photo", [u8(0xff), 0xd8])
