@@ -23,6 +23,8 @@
 6. A sketch that can't be read in just one way is refused. No home or bill is silently left out.
 7. The route that's highlighted on my statement is my own way out, and nothing else.
 8. Every stretch and amount that I write in a bracket is charged, or the sketch is refused.
+9. A bracket beside a home on another branch, or beside that home's driveway, is never charged to
+   anyone.
 
 ## Other rules
 - A bill is rounded twice: into pieces, and then among each piece's homes. So every line of a
@@ -40,13 +42,15 @@
 - A line joins only what it points at. So a `+` isn't joined to a marker that it touches, and two
   diagonals that cross between characters don't meet.
 - A marker may repeat the distance before it, which makes room to draw more driveways at one spot.
+  A branch with no length is still another branch.
 - A home whose driveway is at the start of a repair doesn't share it. One at its end does.
 - A bracket means the road beside it that has some of its distances, and is refused if two branches
   do. A marker counts for the road on both sides of it, unless it's on the way in to the work, as a
   fork is. A bracket has to be beside a line, and not only a marker.
-- A driveway isn't shared road, so a bracket beside one is refused, even if it's beside the road too.
-  The exception is a bracket that's also beside the road, for work that ends at or before that
-  driveway's distance, since none of that can be on the driveway.
+- A bracket's road is found before the homes beside it are looked at. So one that's beside two
+  branches, or beside no road, is refused for that, even if it's also beside a home.
+- If a bracket is too near several homes, the message names one on another branch, if there is one.
+  It says "driveway of" even if the bracket is only beside the name.
 - A driveway may be drawn with solid lines, but the road can't be drawn with dots. Draw a shared
   driveway as a branch, with a marker.
 - A repair needs a length, so write a culvert as `250-251`. It can't run past its branch's last

@@ -78,8 +78,12 @@ written distances count.
 - **Put a bracket right beside the road that it's about:** on the line above or below, or at most one
   space to the side. Brackets can be stacked. The work may start and end between markers.
 - **Keep it away from other branches and their markers.** It's refused if it could mean either.
+- **Keep it away from any home on another branch,** both its driveway and its name, or it's refused,
+  whatever its distances. A home is on another branch if its way out parts from the work's road at a
+  fork before the far end of the work.
 - **Keep it away from any driveway that the work runs past,** or it's refused, since it could mean
-  the driveway. Two spaces to the side is enough.
+  the driveway. Two spaces to the side is enough. It may be beside the name of a home whose driveway
+  is on the way in to the work, or along it.
 - **If the work goes past a fork,** put its bracket beside the branch where it ends.
 - **If one bill covers several branches,** give each a bracket with the same name, and write the
   amount in just one. Start the extra brackets at their forks, so that no road is counted twice.
@@ -123,6 +127,9 @@ Also proved, of single steps:
 
 - A traced marker goes on the road with the distance that was read for it. The road takes it if and
   only if it's no less than the one before it.
+- Given a bracket's road and the homes that were found beside it, the check of those homes refuses
+  it if and only if one is on another branch, or has its driveway there and doesn't drive over all of
+  the work. Finding those homes is only tested.
 - A bracket's stretch is cut only at driveways and forks.
 - The check for overlap refuses a bill's brackets only if they have some road in common. Dividing a
   bill is refused only if it has a piece that no home lies beyond.
@@ -133,9 +140,9 @@ Only tested:
 
 - Reading and tracing the drawing, including that no home or marker is left out, and that a sketch
   that can't be read in just one way is refused.
-- Reading a bracket's words, the limit on a repair's name, which road a bracket means, refusing one
-  beside a driveway or two branches, and which brackets make one bill. So it's only tested that a
-  repair is put on the right branch.
+- Reading a bracket's words, the limit on a repair's name, which road a bracket means, which homes
+  it's beside, refusing one beside two branches, and which brackets make one bill. So it's only
+  tested that a repair is put on the right branch.
 - Who gets a leftover cent, and that the way a road is drawn never moves one.
 - That a sound sketch is accepted, and all that's printed.
 
@@ -147,6 +154,8 @@ Besides examples, the tests:
   beside the stretch where its work ends.
 - Put a bracket at every place in one crowded sketch, and check that it's charged to the one branch
   that it could mean, or else is refused.
+- Put a bracket at every place along a road with homes of every kind beside it, and check who pays,
+  or which home it's refused for.
 - Make one-character slips at every place in a sketch, and check that every home and amount is still
   counted, or else the sketch is refused.
 - Fill a bracket with up to four words, stretches and amounts in every order, and check that each

@@ -3,7 +3,7 @@
 import unicode
 import ./numbers { Distance, Usd, distance_text, read_distance, read_money }
 import ./pieces { Stretch }
-import ./road { Road }
+import ./road { Home, Point, Road, way_out_goes_on, way_out_splits }
 import ./sketch { Label, Position, Problem, Sketch, problem }
 import ./trace { Layout }
 
@@ -149,17 +149,57 @@ fn check_not_on_other_branch(
   }
 }
 
-// A driveway leaves the road as a branch does, so work that runs past its marker could be on it.
-// Work that ends by then can't be, which lets a long bracket reach past the end of its road.
-fn check_not_on_driveway(road: Road, alongside: [Size], wording: Wording, at: Position) {
-  for index in alongside {
-    home = road.homes[index]
-    if road.distance(home.marker) < wording.to {
-      fail problem(
-        at,
-        "this bracket is beside the driveway of ({home.name}), which isn't shared road; move it away",
-      )
-    }
+spec fn drives_over_all(road: Road, home: Home, work: Stretch) -> Bool {
+  every point: Point {
+    if work.covers(point, road) { road.way_out_crosses(home.marker, point) }
+  }
+}
+
+proof fn driven_up_to_parting(road: Road, home: Home, work: Stretch) {
+  require work.is_on(road) and home.marker < road.markers.size
+  claim drives_over_all(road, home, work)
+    == (work.to <= road.distance(road.parting(home.marker, work.toward)))
+
+  parting = road.parting(home.marker, work.toward)
+  way_out_splits(road, work.toward, parting)
+  way_out_splits(road, home.marker, parting)
+  if road.distance(parting) < work.to {
+    missed = road.point_at(work.toward, max(work.from, road.distance(parting)))
+    prove work.covers(missed, road) and not road.way_out_crosses(home.marker, missed)
+  }
+}
+
+// Whether the home's way out parts from the work's road at a fork before the far end of the work.
+fn is_on_other_branch(road: Road, home: Home, work: Stretch) -> Bool {
+  require work.is_on(road) and home.marker < road.markers.size
+  claim result
+    == not (drives_over_all(road, home, work) or road.way_out_passes(work.toward, home.marker))
+  claim drives_over_all(road, home, work) == (not result and work.to <= road.distance(home.marker))
+
+  parting = road.parting(home.marker, work.toward)
+  proof driven_up_to_parting(road, home, work)
+  proof way_out_goes_on(road, home.marker, parting)
+  parting != home.marker and road.distance(parting) < work.to
+}
+
+// A bracket beside a home on another branch could mean that branch. A driveway leaves the road as a
+// branch does, so work that runs past its marker could be on it. Work that ends by then can't be,
+// which lets a long bracket reach past the end of its road.
+fn check_clear_of_homes(road: Road, driveways: [Size], names: [Size], work: Stretch, at: Position) {
+  require work.is_on(road)
+  claim succeeds
+    == (driveways.all(home => drives_over_all(road, road.homes[home], work))
+      and not names.any(home => is_on_other_branch(road, road.homes[home], work)))
+
+  on_other_branch =
+    (driveways + names).filter(home => is_on_other_branch(road, road.homes[home], work))
+  run_past = driveways.filter(home => road.distance(road.homes[home].marker) < work.to)
+  if (on_other_branch + run_past).first() is some(home) {
+    fail problem(
+      at,
+      "this bracket is beside the driveway of ({road.homes[home].name}), "
+        + "which isn't shared road; move it away",
+    )
   }
 }
 
@@ -183,9 +223,10 @@ pub fn read_brackets(sketch: Sketch, layout: Layout) -> List<Bracket> {
     for at in sketch.labels[index].positions() { marker_at[at] = marker }
   }
 
-  var driveway_of = Map<Position, Size>()
+  var driveway_of = Map<Position, Size>(), name_of = Map<Position, Size>()
   for home, driveway in layout.driveways {
     for at in driveway.cells { driveway_of[at] = home }
+    for at in sketch.labels[driveway.end].positions() { name_of[at] = home }
   }
 
   var brackets = List<Bracket>()
@@ -195,12 +236,13 @@ pub fn read_brackets(sketch: Sketch, layout: Layout) -> List<Bracket> {
     alongside = cells_alongside(sketch, label)
     stretches = alongside.filter_map(at => leads_to.get(at))
     markers = alongside.filter_map(at => marker_at.get(at))
-    homes = alongside.filter_map(at => driveway_of.get(at))
+    driveways = alongside.filter_map(at => driveway_of.get(at))
+    names = alongside.filter_map(at => name_of.get(at))
     branch = pick_branch(layout.road, stretches, wording, label.at)
     toward = marker_past(layout.road, branch, wording.to, label.at)
     check_not_on_other_branch(layout.road, markers, toward, wording, label.at)
-    check_not_on_driveway(layout.road, homes, wording, label.at)
     stretch = Stretch { from: wording.from, to: wording.to, toward }
+    check_clear_of_homes(layout.road, driveways, names, stretch, label.at)
     brackets.push(Bracket { at: label.at, name: wording.name, amount: wording.amount, stretch })
   }
 

@@ -140,3 +140,20 @@ test "a bracket that's two spaces from a driveway isn't beside it" {
   rows = [`ENTRANCE--200-------------500..(Ames)`, `           :  [A 200-250]`, `        (Brook)`]
   expect located(rows) == "A 200-250 toward 500"
 }
+
+test "a branch with no length is still another branch, and a wide name counts to its end" {
+  expect located([
+    `ENTRANCE--200------------------------------600..(Diaz)`,
+    `           |              [A 300-400]`,
+    `          200........(陳家)`,
+  ]).starts_with("this bracket is beside the driveway of (陳家)")
+}
+
+test "a home on another branch is named before one whose driveway the work runs past" {
+  expect located([
+    `ENTRANCE--200--------300---------------600..(Diaz)`,
+    `           |          : [A 300-400] (Chen)`,
+    `           |       (Brook)            :`,
+    `           +-------------------------500`,
+  ]).starts_with("this bracket is beside the driveway of (Chen)")
+}
