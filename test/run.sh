@@ -34,6 +34,8 @@ expect_text err 'no such file or folder'
 if [ -c /dev/full ]; then
   expect_exit 3 sh -c '"$0" "$1" > /dev/full' "$PROGRAM" "$examples/alder-lane.txt"
   expect_text err 'the output is incomplete'
+  expect_exit 3 sh -c '"$0" --help > /dev/full' "$PROGRAM"
+  expect_text err 'the output is incomplete'
 fi
 
 expect_exit 0 "$PROGRAM" --help
