@@ -30,13 +30,21 @@ test ! -s out
 expect_exit 2 "$PROGRAM" missing
 expect_text err 'no such file or folder'
 
-# A full disk mustn't pass for a complete report.
-if [ -c /dev/full ]; then
-  expect_exit 3 sh -c '"$0" "$1" > /dev/full' "$PROGRAM" "$examples/alder-lane.txt"
-  expect_text err 'the output is incomplete'
-  expect_exit 3 sh -c '"$0" --help > /dev/full' "$PROGRAM"
-  expect_text err 'the output is incomplete'
-fi
+# Whatever is printed, and however it's lost, it mustn't pass for complete or look like a crash.
+cp "$examples/alder-lane.txt" lane
+for sketch in '' lane -; do
+  for options in '' '--home Chen' --help -h '--home Chen --help'; do
+    case "$sketch$options" in '' | '--home Chen') continue ;; esac  # These lack a sketch.
+    command="\"\$0\" $sketch $options < lane"
+    expect_exit 0 sh -c "$command" "$PROGRAM"
+    test -s out
+    for loss in '> /dev/full' '>&-'; do
+      if [ "$loss" = '> /dev/full' ] && [ ! -c /dev/full ]; then continue; fi
+      expect_exit 3 sh -c "$command $loss" "$PROGRAM"
+      expect_text err 'the output is incomplete'
+    done
+  done
+done
 
 expect_exit 0 "$PROGRAM" --help
 expect_text out usage
