@@ -59,3 +59,4 @@
   to three decimal places. A comma only separates thousands.
 - A sketch with no repairs is accepted, and everyone owes $0.00. One with no homes is refused.
 - A refused sketch prints its first problem, and nothing on standard output.
+- If the reader of a pipe goes away, as with `| head`, the command ends quietly with 141.

@@ -160,6 +160,7 @@ Besides examples, the tests:
   counted, or else the sketch is refused.
 - Fill a bracket with up to four words, stretches and amounts in every order, and check that each
   stretch and amount is charged, or else the sketch is refused.
+- Send the report, one statement and the help to a full disk, and to a closed output.
 - Run a road of 1,000 homes through the built program.
 
 Overflow, indexes and what a function requires of its caller are checked at run time wherever the

@@ -35,9 +35,20 @@ fn explain(problem: Problem, text: Str) -> Text {
   "{at.text()}: {problem.message}\n  {plain_lines(text)[at.row]}\n  {" ".repeat(at.column)}^"
 }
 
+// All that goes to standard output goes through here. Returns the exit code.
+fn print_output(fill: fn(fn([u8]) fails io.Error) fails io.Error) -> u8 {
+  io.with_stdout(print => fill(print)) catch e { return stop(3, "the output is incomplete: {e}") }
+
+  0
+}
+
+fn print_help(lines: [LogLine]) -> u8 {
+  print_output(print => for line in lines { print("{line.unquoted()}\n") })
+}
+
 // Each statement repeats the sketch, so they're printed one at a time and not gathered in memory.
-fn print_report(accounts: Accounts, only_home: Size?) {
-  io.with_stdout(print => {
+fn print_report(accounts: Accounts, only_home: Size?) -> u8 {
+  print_output(print => {
     if only_home is some(home) { return print(statement(accounts, home)) }
     print(summary(accounts))
     for home in 0..accounts.layout.road.homes.size { print("\n\n" + statement(accounts, home)) }
@@ -45,7 +56,10 @@ fn print_report(accounts: Accounts, only_home: Size?) {
 }
 
 fn main() -> u8 {
-  options = cli.read<Options>(program) catch e { return cli.report(e) }
+  options = cli.read<Options>(program, prints_help: false) catch e {
+    return if e.reason is :help { print_help(e.help) } else { cli.report(e) }
+  }
+
   bytes = io.reader_or_stdin(options.sketch.path()).read_all() catch e { return stop(2, "{e}") }
   text = bytes.utf8() else return stop(1, "the sketch has to be saved as plain text, in UTF-8")
   accounts = read_accounts(text) catch problem { return stop(1, explain(problem, text)) }
@@ -59,7 +73,5 @@ fn main() -> u8 {
     }
   }
 
-  print_report(accounts, only_home) catch e { return stop(3, "the output is incomplete: {e}") }
-
-  0
+  print_report(accounts, only_home)
 }

@@ -362,7 +362,7 @@ test "input that isn't a sketch" with scenarios {
 
 test "a reader that goes away ends the tool with 141" with scenarios {
   with_tool(() => {
-    process = start_command("lane.txt")
+    process = start_command(each("lane.txt", "--help"))
     process.close_output()
     expect process.wait_for_exit(1m) == 141
   })
