@@ -1,18 +1,7 @@
 # Notes
 
 ## Open questions
-- **Should a bracket that's beside both the road and a driveway always be refused?** It's refused if
-  the work runs past the driveway's distance. Otherwise it's charged to the road, because a bracket is
-  often longer than its road, as `[Gravel 0-500 $900]` is above `---500...(Ames)`. But someone who
-  measures a driveway from its own start, and writes `[My drive 0-50 $300]` beside both it and the
-  road that leads up to it, has the first 50 of the road charged. The driveway may even be on another
-  branch: a bracket for 300-400 between Chen's driveway at 400 and the road to Diaz is charged to
-  Diaz. Refusing just that case would leave the long bracket above `---500...(Ames)` accepted.
-- **Should a name also be refused for a stretch or an amount that isn't in the notation?** In
-  `[Potholes 0 to 100, 300-500 $900]` the first stretch is part of the name, and isn't charged. So
-  is `0 - 100`, `0–100` with an en dash, or `200 dollars`. The owner asked for one simple rule for
-  names, and for every other sketch to keep its answer, so these are accepted, and rule 8 only covers
-  stretches and amounts that are written like `0-100` and `$200`.
+None.
 
 ## Rules that must always hold
 1. Our shares add up to each bill, to the cent.
@@ -22,7 +11,8 @@
 5. If a distance marker decreases away from the entrance, nobody gets a statement.
 6. A sketch that can't be read in just one way is refused. No home or bill is silently left out.
 7. The route that's highlighted on my statement is my own way out, and nothing else.
-8. Every stretch and amount that I write in a bracket is charged, or the sketch is refused.
+8. Every stretch and amount that I write in a bracket, like `0-100` and `$200`, is charged, or the
+   sketch is refused.
 9. A bracket beside a home on another branch, or beside that home's driveway, is never charged to
    anyone.
 
@@ -39,8 +29,6 @@
   order that they were traced in the drawing.
 - Names of homes and repairs are compared whatever their case. Two homes can't have the same name.
 - In the limit on a repair's name, a digit is 0 to 9 and a hyphen is `-`, as they are in distances.
-- A line joins only what it points at. So a `+` isn't joined to a marker that it touches, and two
-  diagonals that cross between characters don't meet.
 - A marker may repeat the distance before it, which makes room to draw more driveways at one spot.
   A branch with no length is still another branch.
 - A home whose driveway is at the start of a repair doesn't share it. One at its end does.

@@ -75,6 +75,8 @@ written distances count.
 | `[Gravel 0-900 $4,400.00]` | A repair: its name, the distances that it runs between, and its bill. |
 | `"Alder Lane"` | A note, which is ignored. |
 
+- **A line joins only what it points at.** So a `+` isn't joined to a marker that it touches, and two
+  diagonals that cross between characters don't meet.
 - **Put a bracket right beside the road that it's about:** on the line above or below, or at most one
   space to the side. Brackets can be stacked. The work may start and end between markers.
 - **Keep it away from other branches and their markers.** It's refused if it could mean either.
@@ -84,6 +86,9 @@ written distances count.
 - **Keep it away from any driveway that the work runs past,** or it's refused, since it could mean
   the driveway. Two spaces to the side is enough. It may be beside the name of a home whose driveway
   is on the way in to the work, or along it.
+- **Distances always count from the entrance, and work on a home's own driveway doesn't belong in the
+  sketch.** A bracket beside both the road and the driveway of a home that drives over all of its
+  work is charged to the road. So `[My drive 0-50 $300]` there is charged as the road's first 50.
 - **If the work goes past a fork,** put its bracket beside the branch where it ends.
 - **If one bill covers several branches,** give each a bracket with the same name, and write the
   amount in just one. Start the extra brackets at their forks, so that no road is counted twice.
@@ -92,6 +97,8 @@ written distances count.
   So `[Potholes 0-100, 300-500 $900]` is refused, and so is the name `Snow 2025-26`, but
   `Snow 2025/26`, `Route 9` and `3/4-inch re-gravel` are fine. Homes' names and notes have no such
   limit.
+- **Only a stretch written like `0-100` and an amount written like `$200` are recognized.** So
+  `0 to 100`, `0 - 100` or `200 dollars` in a name is just part of the name, and isn't charged.
 - **If one bill covers separate stretches of one road,** each needs its own bracket with the same
   name, with the amount in just one. Here Brook owes $150.00, and Ames owes $750.00:
 

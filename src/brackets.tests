@@ -157,3 +157,8 @@ test "a home on another branch is named before one whose driveway the work runs 
     `           +-------------------------500`,
   ]).starts_with("this bracket is beside the driveway of (Chen)")
 }
+
+test "a stretch or an amount that's written another way is just part of the name" {
+  name = "Potholes {each("0 to 100,", "0 - 100", "200 dollars")}"
+  expect on_fork(beside: "[{name} 300-400 $5]") == "{name} 300-400 toward 420"
+}
