@@ -15,6 +15,11 @@ None.
    sketch is refused.
 9. A bracket beside a home on another branch, or beside that home's driveway, is never charged to
    anyone.
+10. Once the list of remaining payments is paid, every bill is paid in full, and each home is out
+    exactly its share, to the cent.
+11. When I record any one line of the list as paid, it leaves the list and the other lines stay as
+    they were.
+12. Every payment that I write is counted or refused, and none changes anyone's share.
 
 ## Other rules
 - A bill is rounded twice: into pieces, and then among each piece's homes. So every line of a
@@ -47,4 +52,12 @@ None.
   to three decimal places. A comma only separates thousands.
 - A sketch with no repairs is accepted, and everyone owes $0.00. One with no homes is refused.
 - A refused sketch prints its first problem, and nothing on standard output.
+- A payment's parts need a space or a tab between them, and `paid`, `for` and `to` are in lower case.
+  A line may have one note, at its end. A payment of $0 is counted.
+- Spaces around a name don't count in a payment, as in the sketch. Extra spaces inside one count in a
+  home's name, and not in a repair's.
+- A line of payments that isn't UTF-8 is refused. So is one that would have a home pay more than
+  $92,233,720,368,547,758.07 in all, counting the list, since that's too large to add up.
+- Problems are reported in this order: the command line, the sketch, the payments, and then a name
+  after `--home` that isn't in the sketch.
 - If the reader of a pipe goes away, as with `| head`, the command ends quietly with 141.
