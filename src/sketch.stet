@@ -139,10 +139,12 @@ fn Sketch.add_line(edit self, line: Str) {
   @rows.push(cells)
 }
 
-// Splits a file into lines, without what editors add unseen: a byte-order mark, spaces at the end
-// of a line, and spaces that don't break.
+// Takes out what editors add unseen: a byte-order mark, and spaces that don't break.
+pub fn plain_text(text: Str) -> Text { text.trim_prefix("\u{feff}").replace("\u{a0}", " ") }
+
+// Splits a file into lines of plain text, with no spaces at their ends.
 pub fn plain_lines(text: Str) -> List<Text> {
-  text.trim_prefix("\u{feff}").replace("\u{a0}", " ").lines().map(line => Text(line.trim_end()))
+  plain_text(text).lines().map(line => Text(line.trim_end()))
 }
 
 pub fn read_sketch(text: Str) -> Sketch {

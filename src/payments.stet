@@ -1,0 +1,115 @@
+// Reads a file of payments, with lines such as: (Ames) paid $160 to (Diaz) "check 1042"
+import unicode
+import ./accounts { Accounts }
+import ./ledger { Ledger, Payment, Refusal }
+import ./numbers { money_text, read_money }
+import ./sketch { plain_text }
+
+// Why a file of payments is refused. Its lines count from 1.
+pub data BadLine { number: Int, message: Text }
+
+data Mistake { message: Text }
+
+type Part = home(Text) | repair(Text) | note | word(Text)
+
+// The places of the homes and of the bills, by the keys of their names.
+data Names { homes: Map<Text, Size>, bills: Map<Text, Size> }
+
+fn wrong_form() -> Mistake {
+  Mistake {
+    message: "write one payment to a line, like (Ames) paid $160 to (Diaz) "
+      + "or (Diaz) paid $4,400.00 for [Gravel] \"a note\"",
+  }
+}
+
+// Returns the part that `text` starts with, and what follows it.
+fn first_part(text: Str) -> (Part, Str)? {
+  if text.strip_prefix("(") is some(rest) {
+    (name, after) = rest.cut(')')
+    return (:home(unicode.trim(name)), try after)
+  }
+
+  if text.strip_prefix("[") is some(rest) {
+    (name, after) = rest.cut(']')
+    return (:repair(unicode.words(name).join(" ")), try after)
+  }
+
+  if text.strip_prefix("\"") is some(rest) { return (:note, try rest.cut('"').1) }
+  (word, after) = unicode.split_prefix_where(text, char => not char.is_space())
+  (:word(word), after)
+}
+
+// Returns the parts of a line, without any note at its end.
+fn parts_of(line: Str) -> List<Part> {
+  var parts = List<Part>(), rest = unicode.trim(line)
+  while not rest.is_empty() {
+    (part, after) = first_part(rest) else fail wrong_form()
+    parts.push(part)
+    rest = unicode.trim(after)
+    if not rest.is_empty() and rest.size == after.size { fail wrong_form() }
+  }
+
+  if parts.last() is some(:note) { parts.truncate(parts.size - 1) }
+  parts
+}
+
+fn Names.new(accounts: Accounts) -> Names {
+  var names = Names { homes: Map(), bills: Map() }
+  for at, home in accounts.layout.road.homes { names.homes[unicode.name_key(home.name)] = at }
+  for at, bill in accounts.bills { names.bills[unicode.name_key(bill.repair.name)] = at }
+  names
+}
+
+fn Names.home(self, name: Str) -> Size {
+  @homes.get(unicode.name_key(name))
+    else fail Mistake { message: "the sketch has no home called ({name})" }
+}
+
+fn Names.bill(self, name: Str) -> Size {
+  @bills.get(unicode.name_key(name))
+    else fail Mistake { message: "the sketch has no repair called [{name}]" }
+}
+
+// Returns none for a line that's blank, or is only a note.
+fn read_payment(line: [u8], names: Names) -> Payment? {
+  text = line.utf8() else fail Mistake { message: "save the payments as plain text, in UTF-8" }
+  parts = parts_of(plain_text(text))
+  if parts.is_empty() { return none }
+
+  [:home(payer), :word("paid"), :word(dollars), :word(link), payee] = parts else fail wrong_form()
+  from = names.home(payer)
+  amount = read_money(dollars)
+    else fail Mistake { message: "can't read {dollars} as an amount, such as $1,200 or $85.50" }
+  match payee {
+    :repair(name) if link == "for" => Payment { from, amount, to: :bill(names.bill(name)) }
+    :home(name) if link == "to" => Payment { from, amount, to: :home(names.home(name)) }
+    else => fail wrong_form()
+  }
+}
+
+fn refusal_text(refusal: Refusal, accounts: Accounts, ledger: Ledger) -> Text {
+  match refusal {
+    :to_itself => "a home can't pay itself"
+    :above_bill(bill) => {
+      invoice = ledger.bills[bill]
+      "this takes the payments for [{accounts.bills[bill].repair.name}] above its bill of "
+        + "{money_text(invoice.amount)}; only {money_text(invoice.unpaid)} is left to pay"
+    }
+    :too_large => "with this one, the payments are too large to add up"
+  }
+}
+
+pub fn read_ledger(file: [u8], accounts: Accounts) -> Ledger {
+  names = Names(accounts)
+  var ledger = Ledger(accounts)
+  for at, line in file.split('\n').list() {
+    number = at + 1
+    read = read_payment(line, names) catch Mistake { message } { fail BadLine { number, message } }
+    payment = read else continue
+    ledger.record(payment) catch refusal {
+      fail BadLine { number, message: refusal_text(refusal, accounts, ledger) }
+    }
+  }
+
+  ledger
+}
