@@ -7,6 +7,8 @@ pub type Payee = bill(Size) | home(Size)
 
 pub data Payment { from: Size, amount: Usd, to: Payee } where amount >= 0
 
+pub fn Payment.names(self, home: Size) -> Bool { @from == home or @to == :home(home) }
+
 pub data Tally { share: Usd, paid: Usd = 0, received: Usd = 0 }
 
 // `payer` is the home that's asked for what's unpaid, so that the contractor gets one check.

@@ -39,4 +39,6 @@ pub fn distance_text(distance: Distance) -> Text {
   distance.text().without_trailing_zeros().with_commas()
 }
 
-pub fn money_text(amount: Usd) -> Text { "${amount.text().with_commas()}" }
+pub fn money_text(amount: Usd) -> Text {
+  "{if amount < 0 { "-" } else { "" }}${amount.abs().text().with_commas()}"
+}

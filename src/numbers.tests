@@ -7,6 +7,8 @@ expect distance_text(1200) == "1,200"
 expect distance_text(0.25) == "0.25"
 expect distance_text(0) == "0"
 expect money_text(1200.5) == "$1,200.50"
+expect money_text(-1980) == "-$1,980.00"
+expect money_text(-0.01) == "-$0.01"
 
 test "a distance that's doubtful or too large is refused" {
   text = each("", "1,5", "0,125", "1234,567", ".5", "5.", "1.2.3", "0.0001", "-1", "1e3", "12ft")

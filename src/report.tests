@@ -1,11 +1,13 @@
 // Compares the whole report for generated sketches, to the cent, with a model that's written from
 // SPEC.md and the rounding rules in NOTES.md. The model works from the road and not its drawing, so
 // this also shows that the drawing never moves a cent.
-import ./accounts { read_accounts }
+import ./accounts { Accounts, read_accounts }
 import ./generated {
-  Growths, Job, Orders, Spot, Style, children, draw, drivers, feet_repaired, grow, homes, is_sound,
-  plan,
+  Growths, Job, Orders, Pick, Spot, Style, children, draw, drivers, feet_repaired, grow, homes,
+  is_sound, plan,
 }
+import ./payments { read_ledger }
+import ./settlement { settle }
 import ./statements { statement }
 import ./summary { summary }
 
@@ -138,13 +140,15 @@ fn with_ties_sorted(lines: [Text]) -> List<Text> {
   lines.chunks_by(line => Text(line.cut(' ').0)).flat_map(tied => tied.sorted())
 }
 
+fn in_reading_order(jobs: [Job], sketch: Str) -> List<Job> {
+  jobs.sorted_by(job => sketch.bytes.find_bytes("[{job.name} ") else panic("it's drawn"))
+}
+
 test "the report matches the model" (growths: Growths, orders: Orders, style: Style) {
   spots = grow(growths)
   jobs = plan(spots, orders).filter(job => is_sound(spots, job))
   sketch = draw(spots, jobs, style)
-  in_reading_order =
-    jobs.sorted_by(job => sketch.bytes.find_bytes("[{job.name} ") else panic("it's drawn"))
-  bills = in_reading_order.map(job => divided(spots, job))
+  bills = in_reading_order(jobs, sketch).map(job => divided(spots, job))
 
   accounts = read_accounts(sketch)
   expect with_ties_sorted(wording(summary(accounts)))
@@ -153,5 +157,128 @@ test "the report matches the model" (growths: Growths, orders: Orders, style: St
     (above, below) = statement(accounts, at).cut_text(draw(spots, jobs, style, home))
     expect below is not none
     expect wording(above) + wording(below else "") == model_statement(spots, bills, home)
+  }
+}
+
+// The model of payments is written from README.md. It keeps no totals, and names each party as the
+// file does, as in "(H1)" or "[R]".
+data Transfer { from: Text, cents: Int, to: Text }
+
+fn Transfer.text(self, verb: Str) -> Text {
+  "{@from} {verb} {dollars(@cents)} {if @to.starts_with("[") { "for" } else { "to" }} {@to}"
+}
+
+fn sent_by(transfers: [Transfer], name: Str) -> Int {
+  transfers.filter(it => it.from == name).sum(it => it.cents)
+}
+
+fn sent_to(transfers: [Transfer], name: Str) -> Int {
+  transfers.filter(it => it.to == name).sum(it => it.cents)
+}
+
+fn share_of(bills: [Divided], home: Int) -> Int { bills.sum(bill => bill.paid_by(home)) }
+
+fn balance(bills: [Divided], transfers: [Transfer], home: Int) -> Int {
+  share_of(bills, home) - sent_by(transfers, "(H{home})") + sent_to(transfers, "(H{home})")
+}
+
+fn model_list(everyone: [Int], bills: [Divided], made: [Transfer]) -> List<Transfer> {
+  var list = List<Transfer>()
+  for bill in bills {
+    to = "[{bill.job.name}]"
+    payer = everyone.filter(home => everyone.all(it => bill.paid_by(it) <= bill.paid_by(home)))[0]
+    cents = bill.job.cents - sent_to(made, to)
+    if cents > 0 { list.push(Transfer { from: "(H{payer})", cents, to }) }
+  }
+
+  loop {
+    so_far = made + list
+    [from, ..] = everyone.filter(home => balance(bills, so_far, home) > 0) else return list
+    to = everyone.filter(home => balance(bills, so_far, home) < 0)[0]
+    cents = min(balance(bills, so_far, from), -balance(bills, so_far, to))
+    list.push(Transfer { from: "(H{from})", cents, to: "(H{to})" })
+  }
+}
+
+fn model_settling_up(everyone: [Int], bills: [Divided], made: [Transfer]) -> List<Text> {
+  var lines: List<Text> = ["Settling up", "Home Share Paid Received Balance"]
+  for home in everyone {
+    amounts = [share_of(bills, home), sent_by(made, "(H{home})"), sent_to(made, "(H{home})")]
+    left = balance(bills, made, home)
+    signed = if left < 0 { "-{dollars(-left)}" } else { dollars(left) }
+    lines.push("H{home} {amounts.map(cents => dollars(cents)).join(" ")} {signed}")
+  }
+
+  list = model_list(everyone, bills, made)
+  lines
+    + if list.is_empty() { ["Nothing is left to pay."] } else { list.map(it => it.text("pays")) }
+}
+
+fn model_ending(everyone: [Int], bills: [Divided], made: [Transfer], home: Int) -> List<Text> {
+  name = "(H{home})"
+  left = balance(bills, made, home)
+  var lines: List<Text> = ["Your share is {dollars(share_of(bills, home))} in all."]
+  lines.append(made.filter(it => it.from == name or it.to == name).map(it => it.text("paid")))
+  lines.push(match left.sign() {
+    1 => "You still owe {dollars(left)}."
+    -1 => "You are owed {dollars(-left)}."
+    else => "Your balance is $0.00."
+  })
+
+  list = model_list(everyone, bills, made)
+  lines + list.filter(it => it.from == name or it.to == name).map(it => it.text("pays"))
+}
+
+fn bad_line(file: Str, accounts: Accounts) -> Int? {
+  _ = read_ledger(file, accounts) catch e { return e.number }
+  none
+}
+
+// An entry is either any payment at all, or one from the list.
+type Entry = any_payment(Pick, u16, Pick) | listed(Pick)
+type Entries = List<Entry> where it.size <= 8
+
+test "with payments, the report matches the model" (
+  growths: Growths,
+  orders: Orders,
+  style: Style,
+  entries: Entries,
+) {
+  spots = grow(growths)
+  jobs = plan(spots, orders).filter(job => is_sound(spots, job))
+  sketch = draw(spots, jobs, style)
+  bills = in_reading_order(jobs, sketch).map(job => divided(spots, job))
+  everyone = in_order(spots, homes(spots))
+  parties = everyone.map(home => "(H{home})") + jobs.map(job => "[{job.name}]")
+
+  accounts = read_accounts(sketch)
+  var made = List<Transfer>(), file = ""
+  for entry in entries {
+    list = model_list(everyone, bills, made)
+    next = match entry {
+      :any_payment(from, cents, to) => Transfer {
+        from: parties[from % everyone.size],
+        cents,
+        to: parties[to % parties.size],
+      }
+      :listed(pick) => if list.is_empty() { continue } else { list[pick % list.size] }
+    }
+
+    longer = "{file}{next.text("paid")}\n"
+    if next.from == next.to or jobs.any(job => sent_to(made + [next], "[{job.name}]") > job.cents) {
+      expect bad_line(longer, accounts) == made.size + 1
+    } else {
+      made.push(next)
+      file = longer
+    }
+  }
+
+  settlement = settle(read_ledger(file, accounts))
+  expect wording(summary(accounts, settlement))
+    == wording(summary(accounts)) + model_settling_up(everyone, bills, made)
+  for at, home in everyone {
+    before = statement(accounts, at).cut_text("You owe").0
+    expect wording(statement(accounts, at, settlement))
+      == wording(before) + model_ending(everyone, bills, made, home)
   }
 }

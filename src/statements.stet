@@ -1,9 +1,10 @@
 // A household's statement: what it owes for each piece of each repair, and its route.
 import ./accounts { Accounts }
 import ./bills { Bill }
-import ./numbers { distance_text, money_text }
+import ./numbers { Usd, distance_text, money_text }
 import ./routes { highlighted }
-import ./summary { heading, indented_table, piece_cells, piece_titles }
+import ./settlement { Settlement }
+import ./summary { heading, indented_table, payment_lines, piece_cells, piece_titles }
 
 fn bill_section(bill: Bill, home: Size) -> Text {
   title = "{bill.repair.name}, a bill of {money_text(bill.repair.amount)}"
@@ -18,7 +19,23 @@ fn bill_section(bill: Bill, home: Size) -> Text {
   "{title}: you pay {money_text(bill.owed[home])}\n" + indented_table(rows, [:right; 6])
 }
 
-pub fn statement(accounts: Accounts, home: Size) -> Text {
+fn balance_line(balance: Usd) -> Text {
+  if balance > 0 { return "You still owe {money_text(balance)}.\n" }
+  if balance < 0 { return "You are owed {money_text(-balance)}.\n" }
+  "Your balance is $0.00.\n"
+}
+
+fn payments_section(accounts: Accounts, settlement: Settlement, home: Size) -> Text {
+  ledger = settlement.ledger
+  [
+    "Your share is {money_text(ledger.homes[home].share)} in all.\n",
+    payment_lines(accounts, ledger.payments.filter(payment => payment.names(home)), "paid"),
+    balance_line(ledger.homes[home].balance()),
+    payment_lines(accounts, settlement.remaining.filter(payment => payment.names(home)), "pays"),
+  ].join("")
+}
+
+pub fn statement(accounts: Accounts, home: Size, settlement: Settlement? = none) -> Text {
   road = accounts.layout.road
   driveway = distance_text(road.distance(road.homes[home].marker))
   var sections: List<Text> = [
@@ -27,6 +44,10 @@ pub fn statement(accounts: Accounts, home: Size) -> Text {
     highlighted(accounts.sketch, accounts.layout, home),
   ]
   for bill in accounts.bills { sections.push(bill_section(bill, home)) }
-  sections.push("You owe {money_text(accounts.owed_by(home))} in all.\n")
+  sections.push(match settlement {
+    some(settled) => payments_section(accounts, settled, home)
+    none => "You owe {money_text(accounts.owed_by(home))} in all.\n"
+  })
+
   sections.join("\n")
 }

@@ -2,8 +2,10 @@
 import unicode
 import ./accounts { Accounts }
 import ./bills { Bill, Piece }
+import ./ledger { Payment }
 import ./numbers { Usd, distance_text, money_text }
 import ./road { Road }
+import ./settlement { Settlement }
 
 const most_names_listed = 5
 
@@ -64,7 +66,41 @@ fn totals(accounts: Accounts) -> Text {
   heading("All repairs: {money_text(accounts.total)}") + indented_table(rows, [:left, :right])
 }
 
-pub fn summary(accounts: Accounts) -> Text {
-  bills = accounts.bills.map(bill => bill_summary(accounts.layout.road, bill))
-  (bills + [totals(accounts)]).join("\n")
+// With "paid" as the verb, each line can be copied into a file of payments.
+pub fn payment_lines(accounts: Accounts, payments: [Payment], verb: Str) -> Text {
+  homes = accounts.layout.road.homes
+  var lines = ""
+  for payment in payments {
+    payee = match payment.to {
+      :bill(bill) => "for [{accounts.bills[bill].repair.name}]"
+      :home(home) => "to ({homes[home].name})"
+    }
+
+    lines.add("  ({homes[payment.from].name}) {verb} {money_text(payment.amount)} {payee}\n")
+  }
+
+  lines
+}
+
+fn settling_up(accounts: Accounts, settlement: Settlement) -> Text {
+  var rows: List<List<Text>> = [["Home", "Share", "Paid", "Received", "Balance"]]
+  for at, tally in settlement.ledger.homes {
+    amounts = [tally.share, tally.paid, tally.received, tally.balance()]
+    rows.push([accounts.layout.road.homes[at].name] + amounts.map(amount => money_text(amount)))
+  }
+
+  list = payment_lines(accounts, settlement.remaining, "pays")
+  [
+    heading("Settling up"),
+    indented_table(rows, [:left, :right, :right, :right, :right]),
+    "\n",
+    if list.is_empty() { "  Nothing is left to pay.\n" } else { list },
+  ].join("")
+}
+
+pub fn summary(accounts: Accounts, settlement: Settlement? = none) -> Text {
+  var sections = accounts.bills.map(bill => bill_summary(accounts.layout.road, bill))
+  sections.push(totals(accounts))
+  if settlement is some(settled) { sections.push(settling_up(accounts, settled)) }
+  sections.join("\n")
 }
