@@ -58,6 +58,7 @@ None.
   home's name, and not in a repair's.
 - A line of payments that isn't UTF-8 is refused. So is one that would have a home pay more than
   $92,233,720,368,547,758.07 in all, counting the list, since that's too large to add up.
+- With `--payments`, no option may be given twice, so that no file's payments are left out.
 - Problems are reported in this order: the command line, the sketch, the payments, and then a name
   after `--home` that isn't in the sketch.
 - If the reader of a pipe goes away, as with `| head`, the command ends quietly with 141.

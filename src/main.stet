@@ -1,11 +1,13 @@
-// road-costs SKETCH [--home NAME]
+// road-costs SKETCH [--home NAME] [--payments FILE]
 //
-// Exits with 1 if the sketch is refused, 2 for a wrong command line or a file that can't be read,
-// and 3 if output was lost.
+// Exits with 1 if the sketch or a payment is refused, 2 for a wrong command line or a file that
+// can't be read, and 3 if output was lost.
 import cli
 import io
 import unicode
 import ./accounts { Accounts, read_accounts }
+import ./payments { read_ledger }
+import ./settlement { Settlement, settle }
 import ./sketch { Problem, plain_lines }
 import ./statements { statement }
 import ./summary { summary }
@@ -18,11 +20,14 @@ const program = "road-costs"
 // [Gravel 0-500 $1,200.00]
 // ENTRANCE-----200---------500...(Brook)
 data Options {
-  sketch: cli.FileOrDash,  // a text file, or - for standard input
-  home: Text?,             // print only this household's statement
+  sketch: cli.FileOrDash,     // a text file, or - for standard input
+  home: Text?,                // print only this household's statement
+  payments: cli.FileOrDash?,  // settle up, counting these payments
 }
 
-Options is cli.Cli { sketch as "SKETCH", home as "--home NAME" }
+Options is cli.Cli {
+  sketch as "SKETCH", home as "--home NAME", payments as "--payments FILE"
+}
 
 fn stop(exit_code: u8, message: Str) -> u8 {
   io.print_error("{program}: {message}")
@@ -47,11 +52,13 @@ fn print_help(lines: [LogLine]) -> u8 {
 }
 
 // Each statement repeats the sketch, so they're printed one at a time and not gathered in memory.
-fn print_report(accounts: Accounts, only_home: Size?) -> u8 {
+fn print_report(accounts: Accounts, only_home: Size?, settlement: Settlement?) -> u8 {
   print_output(print => {
-    if only_home is some(home) { return print(statement(accounts, home)) }
-    print(summary(accounts))
-    for home in 0..accounts.layout.road.homes.size { print("\n\n" + statement(accounts, home)) }
+    if only_home is some(home) { return print(statement(accounts, home, settlement)) }
+    print(summary(accounts, settlement))
+    for home in 0..accounts.layout.road.homes.size {
+      print("\n\n" + statement(accounts, home, settlement))
+    }
   })
 }
 
@@ -60,9 +67,27 @@ fn main() -> u8 {
     return if e.reason is :help { print_help(e.help) } else { cli.report(e) }
   }
 
+  if options.payments is some(file) {
+    // Only the last of two files would be read, and the other's payments would be lost.
+    _ = cli.read<Options>(program, reject_repeats: true) catch e { return cli.report(e) }
+    if file.path() is none and options.sketch.path() is none {
+      return stop(2, "the sketch and the payments can't both come from standard input")
+    }
+  }
+
   bytes = io.reader_or_stdin(options.sketch.path()).read_all() catch e { return stop(2, "{e}") }
   text = bytes.utf8() else return stop(1, "the sketch has to be saved as plain text, in UTF-8")
   accounts = read_accounts(text) catch problem { return stop(1, explain(problem, text)) }
+
+  var settlement: Settlement? = none
+  if options.payments is some(file) {
+    lines = io.reader_or_stdin(file.path()).read_all() catch e { return stop(2, "{e}") }
+    ledger = read_ledger(lines, accounts) catch e {
+      return stop(1, "payments line {e.number}: {e.message}")
+    }
+
+    settlement = settle(ledger)
+  }
 
   var only_home: Size? = none
   if options.home is some(name) {
@@ -73,5 +98,5 @@ fn main() -> u8 {
     }
   }
 
-  print_report(accounts, only_home)
+  print_report(accounts, only_home, settlement)
 }

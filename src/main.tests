@@ -367,3 +367,277 @@ test "a reader that goes away ends the tool with 141" with scenarios {
     expect process.wait_for_exit(1m) == 141
   })
 }
+
+const alder_payments: [u8] = embed "../examples/alder-lane-payments.txt"
+const alder_payments_report: [u8] = embed "../examples/alder-lane-payments.out"
+
+test "the example with payments, when either file is standard input" with scenarios {
+  with_tool(() => {
+    write_file("paid.txt", alder_payments)
+    expected = CommandResult { stdout: alder_payments_report.utf8_lossy() }
+    expect run_command("lane.txt --payments paid.txt") == expected
+    expect run_command("- --payments paid.txt", input: alder_lane.utf8_lossy()) == expected
+    expect run_command("--payments - lane.txt", input: alder_payments.utf8_lossy()) == expected
+  })
+}
+
+// Returns the report on lane.txt, with what payments add to it. `additions` has the end of the
+// summary and then of each statement, with two blank lines between them.
+fn report_with(additions: Str) -> CommandResult {
+  endings = additions.split_text("\n\n\n")
+  var parts = List<Text>()
+  for at, part in run_command("lane.txt").stdout.split_text("\n\n\n") {
+    kept = if at == 0 { "{part}\n\n" } else { Text(part.cut_text("You owe").0) }
+    parts.push(kept + endings[at])
+  }
+
+  CommandResult { stdout: parts.join("\n\n\n") }
+}
+
+const short_lane = """
+          [Ditch 0-100 $100.01]       [Plowing 0-300 $900]
+  ENTRANCE-----------------------100-----------------------------300...(Diaz)
+                                  :                               :
+                                (Ames)                          (Cole)
+
+  """
+
+test "with no payments, the first of the largest shares pays each bill" with scenarios {
+  input = ""
+  additions = """
+    Settling up
+    ===========
+      Home    Share   Paid  Received  Balance
+      Ames  $133.34  $0.00     $0.00  $133.34
+      Cole  $433.34  $0.00     $0.00  $433.34
+      Diaz  $433.33  $0.00     $0.00  $433.33
+
+      (Ames) pays $100.01 for [Ditch]
+      (Cole) pays $900.00 for [Plowing]
+      (Ames) pays $33.33 to (Cole)
+      (Diaz) pays $433.33 to (Cole)
+
+
+    Your share is $133.34 in all.
+    You still owe $133.34.
+      (Ames) pays $100.01 for [Ditch]
+      (Ames) pays $33.33 to (Cole)
+
+
+    Your share is $433.34 in all.
+    You still owe $433.34.
+      (Cole) pays $900.00 for [Plowing]
+      (Ames) pays $33.33 to (Cole)
+      (Diaz) pays $433.33 to (Cole)
+
+
+    Your share is $433.33 in all.
+    You still owe $433.33.
+      (Diaz) pays $433.33 to (Cole)
+
+    """
+  with_tool(() => {
+    write_file("lane.txt", short_lane)
+    expect run_command("lane.txt --payments -", input: input) == report_with(additions)
+  })
+}
+
+test "once all is paid, nothing is left to pay" with scenarios {
+  input = """
+    "Winter"
+
+    (diaz)   paid $450 for [PLOWING]
+    (diaz)   paid $450 for [PLOWING]
+      (Ames) paid $100.01 for [ditch]
+    (COLE) paid $433.34 to (Diaz) "check 7, for (Diaz) $1"
+    (Ames) paid $33.33 to (Diaz)
+    """
+  additions = """
+    Settling up
+    ===========
+      Home    Share     Paid  Received  Balance
+      Ames  $133.34  $133.34     $0.00    $0.00
+      Cole  $433.34  $433.34     $0.00    $0.00
+      Diaz  $433.33  $900.00   $466.67    $0.00
+
+      Nothing is left to pay.
+
+
+    Your share is $133.34 in all.
+      (Ames) paid $100.01 for [Ditch]
+      (Ames) paid $33.33 to (Diaz)
+    Your balance is $0.00.
+
+
+    Your share is $433.34 in all.
+      (Cole) paid $433.34 to (Diaz)
+    Your balance is $0.00.
+
+
+    Your share is $433.33 in all.
+      (Diaz) paid $450.00 for [Plowing]
+      (Diaz) paid $450.00 for [Plowing]
+      (Cole) paid $433.34 to (Diaz)
+      (Ames) paid $33.33 to (Diaz)
+    Your balance is $0.00.
+
+    """
+  with_tool(() => {
+    write_file("lane.txt", short_lane)
+    expect run_command("lane.txt --payments -", input: input) == report_with(additions)
+  })
+}
+
+test "homes get back what they overpaid, or paid for others' repairs" with scenarios {
+  input = """
+    (Ames) paid $1,250 for [Culvert]
+    (Chen) paid $4,400 for [Gravel]
+    (Brook) paid $1,000 to (Chen)
+
+    """
+  additions = """
+    Settling up
+    ===========
+      Home       Share       Paid   Received     Balance
+      Ames     $160.00  $1,250.00      $0.00  -$1,090.00
+      Brook    $760.00  $1,000.00      $0.00    -$240.00
+      Chen     $860.00  $4,400.00  $1,000.00  -$2,540.00
+      Evans  $2,110.00      $0.00      $0.00   $2,110.00
+      Diaz   $1,760.00      $0.00      $0.00   $1,760.00
+
+      (Evans) pays $1,090.00 to (Ames)
+      (Evans) pays $240.00 to (Brook)
+      (Evans) pays $780.00 to (Chen)
+      (Diaz) pays $1,760.00 to (Chen)
+
+
+    Your share is $160.00 in all.
+      (Ames) paid $1,250.00 for [Culvert]
+    You are owed $1,090.00.
+      (Evans) pays $1,090.00 to (Ames)
+
+
+    Your share is $760.00 in all.
+      (Brook) paid $1,000.00 to (Chen)
+    You are owed $240.00.
+      (Evans) pays $240.00 to (Brook)
+
+
+    Your share is $860.00 in all.
+      (Chen) paid $4,400.00 for [Gravel]
+      (Brook) paid $1,000.00 to (Chen)
+    You are owed $2,540.00.
+      (Evans) pays $780.00 to (Chen)
+      (Diaz) pays $1,760.00 to (Chen)
+
+
+    Your share is $2,110.00 in all.
+    You still owe $2,110.00.
+      (Evans) pays $1,090.00 to (Ames)
+      (Evans) pays $240.00 to (Brook)
+      (Evans) pays $780.00 to (Chen)
+
+
+    Your share is $1,760.00 in all.
+    You still owe $1,760.00.
+      (Diaz) pays $1,760.00 to (Chen)
+
+    """
+  with_tool(() => {
+    expect run_command("lane.txt --payments -", input: input) == report_with(additions)
+  })
+}
+
+test "--home prints one statement with its payments" with scenarios {
+  input = """
+    (Ames) paid $160 to (Brook)
+    (Chen) paid $860 to (Brook)
+    (Diaz) paid $1,000 for [Gravel]
+
+    """
+  ending = """
+    Your share is $760.00 in all.
+      (Ames) paid $160.00 to (Brook)
+      (Chen) paid $860.00 to (Brook)
+    You still owe $1,780.00.
+      (Brook) pays $1,780.00 to (Diaz)
+
+    """
+  with_tool(() => {
+    before = run_command("lane.txt --home Brook").stdout
+    expect run_command("lane.txt --payments - --home Brook", input: input)
+      == CommandResult { stdout: before.replace("You owe $760.00 in all.\n", ending) }
+  })
+}
+
+fn expect_refusal(payments: [Str], message: Str) {
+  with_tool(() => {
+    write_file("paid.txt", payments.map(line => "{line}\n").join(""))
+    expected = CommandResult { exit_code: 1, stderr: "road-costs: {message}\n" }
+    expect run_command("lane.txt --payments paid.txt") == expected
+    expect run_command("lane.txt --payments paid.txt --home Ames") == expected
+  })
+}
+
+test "a payment that takes a repair above its bill is refused" with scenarios {
+  expect_refusal(
+    [
+      `"Culvert"`,
+      `(Evans) paid $1,000 for [Culvert]`,
+      "",
+      `(Chen) paid $250.01 for [culvert]`,
+      `(Fox) paid $5 to (Chen)`,
+    ],
+    "payments line 4: this takes the payments for [Culvert] above its bill of $1,250.00; "
+      + "only $250.00 is left to pay",
+  )
+}
+
+test "a second payment on a line isn't taken for part of a note" with scenarios {
+  expect_refusal(
+    [
+      `(Ames) paid $160 to (Diaz)`,
+      `(Brook) paid $760 to (Diaz) "May" (Chen) paid $860 to (Diaz) "June"`,
+    ],
+    "payments line 2: write one payment to a line, like (Ames) paid $160 to (Diaz) "
+      + "or (Diaz) paid $4,400.00 for [Gravel] \"a note\"",
+  )
+}
+
+test "a payment to a home that isn't in the sketch is refused" with scenarios {
+  expect_refusal(
+    [`(Diaz) paid $4,400 for [Gravel]`, `(Ames) paid $160 to (Diaz)`, `(Chen) paid $860 to (Dias)`],
+    "payments line 3: the sketch has no home called (Dias)",
+  )
+}
+
+test "a refused sketch is reported before its payments are read" with scenarios {
+  with_tool(() => {
+    write_file("bad.txt", "?")
+    expect run_command("- --payments {each("bad.txt", "missing")}", input: "") == CommandResult {
+      exit_code: 1,
+      stderr: "road-costs: write ENTRANCE where the road meets the public road\n",
+    }
+  })
+}
+
+test "payments that can't be read exit with 2" with scenarios {
+  with_tool(() => {
+    expect run_command("lane.txt --payments x")
+      == CommandResult { exit_code: 2, stderr: "road-costs: \"x\": no such file or folder\n" }
+    expect run_command("- --payments -", input: alder_lane.utf8_lossy()) == CommandResult {
+      exit_code: 2,
+      stderr: "road-costs: the sketch and the payments can't both come from standard input\n",
+    }
+  })
+}
+
+test "a second file of payments is refused, and doesn't replace the first" with scenarios {
+  with_tool(() => {
+    write_file("paid.txt", alder_payments)
+    expect run_command("lane.txt --payments paid.txt --payments -", input: "") == CommandResult {
+      exit_code: 2,
+      stderr: "road-costs: --payments was given twice (see --help)\n",
+    }
+  })
+}

@@ -22,6 +22,9 @@ expect_text() {
 expect_exit 0 "$PROGRAM" "$examples/alder-lane.txt"
 diff "$examples/alder-lane.out" out
 
+expect_exit 0 "$PROGRAM" "$examples/alder-lane.txt" --payments "$examples/alder-lane-payments.txt"
+diff "$examples/alder-lane-payments.out" out
+
 sed 's/-800-/-600-/' "$examples/alder-lane.txt" > decreasing
 expect_exit 1 "$PROGRAM" - < decreasing
 expect_text err 'marker 600 comes after 650'
