@@ -20,7 +20,7 @@ pub type Accounts {
   }
   claim @total.units == @bills.sum(bill => bill.repair.amount.units)
 
-spec fn Accounts.cents_from(self, home: Int) -> Int {
+pub spec fn Accounts.cents_from(self, home: Int) -> Int {
   @bills.sum(bill => (bill.owed.get(home) else 0).units)
 }
 

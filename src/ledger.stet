@@ -1,5 +1,5 @@
 // Counts the payments that were made, for each home and each bill.
-import ./accounts { Accounts }
+import ./accounts { Accounts, totals_add_up }
 import ./numbers { Usd }
 
 // Homes and bills go by their places in the order of the homes, and of the bills.
@@ -14,38 +14,119 @@ pub data Tally { share: Usd, paid: Usd = 0, received: Usd = 0 }
 // `payer` is the home that's asked for what's unpaid, so that the contractor gets one check.
 pub data Invoice { amount: Usd, unpaid: Usd, payer: Size }
 
+pub spec fn cents_from(payments: [Payment], home: Int) -> Int {
+  payments.sum(payment => if payment.from == home { payment.amount.units } else { 0 })
+}
+
+pub spec fn cents_to_home(payments: [Payment], home: Int) -> Int {
+  payments.sum(payment => if payment.to is :home(to) and to == home {
+    payment.amount.units
+  } else {
+    0
+  })
+}
+
+pub spec fn cents_to_bill(payments: [Payment], bill: Int) -> Int {
+  payments.sum(payment => if payment.to is :bill(to) and to == bill {
+    payment.amount.units
+  } else {
+    0
+  })
+}
+
+// What a home is out of pocket.
+pub spec fn cents_out(payments: [Payment], home: Int) -> Int {
+  cents_from(payments, home) - cents_to_home(payments, home)
+}
+
+// What's unpaid of the bills that a home is the payer of.
+pub spec fn cents_due(bills: [Invoice], home: Int) -> Int {
+  bills.sum(bill => if bill.payer == home { bill.unpaid.units } else { 0 })
+}
+
 pub type Ledger {
   pub readonly homes: List<Tally>,
   pub readonly bills: List<Invoice>,
   pub readonly payments: List<Payment>,
 }
+  // Each payment is counted once, for those that it names, and no bill is overpaid.
+  claim every home, tally in @homes {
+    tally.paid.units == cents_from(@payments, home)
+      and tally.received.units == cents_to_home(@payments, home)
+  }
+  claim every at, bill in @bills {
+    0 <= bill.unpaid.units == bill.amount.units - cents_to_bill(@payments, at)
+      and bill.payer < @homes.size
+  }
+  // The balances add up to what the contractors are still owed.
+  claim @homes.sum(tally => tally.share.units + tally.received.units - tally.paid.units)
+    == @bills.sum(bill => bill.unpaid.units)
+  // There's room for the payments that remain.
+  claim every home, tally in @homes {
+    tally.share.units + tally.received.units <= Int.max_value()
+      and tally.paid.units + cents_due(@bills, home) <= Int.max_value()
+  }
 
 pub type Refusal = to_itself | above_bill(Size) | too_large
 
 // It's negative for a home that's owed money.
-pub fn Tally.balance(self) -> Usd { @share + @received - @paid }
+pub fn Tally.balance(self) -> Usd {
+  claim result.units == @share.units - @paid.units + @received.units
 
-// A tie goes to the first home.
+  @share + @received - @paid
+}
+
+spec fn is_first_largest(shares: [Usd], home: Size) -> Bool {
+  home < shares.size and every other, share in shares {
+    if other < home { share < shares[home] } else { share <= shares[home] }
+  }
+}
+
 fn largest_share(shares: [Usd]) -> Size {
+  claim is_first_largest(shares, result)
+
   shares.find_max_by(share => share) else panic("a road has a home")
 }
 
+pub spec fn Ledger.is_for(self, accounts: Accounts) -> Bool {
+  @homes.size == accounts.layout.road.homes.size
+    and @bills.size == accounts.bills.size
+    and (every home, tally in @homes { tally.share.units == accounts.cents_from(home) })
+    and every at, bill in accounts.bills {
+      @bills[at].amount == bill.repair.amount and is_first_largest(bill.owed, @bills[at].payer)
+    }
+}
+
 pub fn Ledger.new(accounts: Accounts) -> Ledger {
-  Ledger {
-    homes: List.filled_by(accounts.layout.road.homes.size, home => Tally {
-      share: accounts.owed_by(home),
-    }),
-    bills: accounts.bills.map(bill => Invoice {
-      amount: bill.repair.amount,
-      unpaid: bill.repair.amount,
-      payer: largest_share(bill.owed),
-    }),
-    payments: [],
+  claim result.is_for(accounts) and result.payments.is_empty()
+
+  var homes = List<Tally>(), bills = List<Invoice>()
+  for home in 0..accounts.layout.road.homes.size {
+    invariant homes.size == home
+    invariant homes.sum(tally => tally.share.units + tally.received.units - tally.paid.units)
+      == range_list(0, home).sum(done => accounts.cents_from(done))
+
+    homes.push(Tally { share: accounts.owed_by(home) })
   }
+
+  for at, bill in accounts.bills {
+    invariant bills.size == at
+    invariant bills.sum(it => it.unpaid.units)
+      == accounts.bills[..at].sum(it => it.repair.amount.units)
+    invariant every home: Int { cents_due(bills, home) <= bills.sum(it => it.unpaid.units) }
+
+    amount = bill.repair.amount
+    bills.push(Invoice { amount, unpaid: amount, payer: largest_share(bill.owed) })
+  }
+
+  proof totals_add_up(accounts)
+  Ledger { homes, bills, payments: [] }
 }
 
 // What a home will have paid once it has also paid the rest of the bills that it's the payer of.
 pub fn Ledger.paid_with_bills(self, home: Size) -> Usd {
+  claim result.units == @homes[home].paid.units + cents_due(@bills, home)
+
   @homes[home].paid + @bills.sum(bill => if bill.payer == home { bill.unpaid } else { Usd(0) })
 }
 
@@ -63,7 +144,36 @@ fn Ledger.has_room_for(self, payment: Payment) -> Bool {
   @paid_with_bills(payment.from).checked_add(payment.amount) is not none
 }
 
+pub spec fn Ledger.can_take(self, payment: Payment) -> Bool {
+  if payment.from >= @homes.size { return false }
+  cents = payment.amount.units
+  can_pay =
+    @homes[payment.from].paid.units + cents_due(@bills, payment.from) + cents <= Int.max_value()
+  match payment.to {
+    :bill(bill) => bill < @bills.size
+      and cents_to_bill(@payments, bill) + cents <= @bills[bill].amount.units
+      and (can_pay or @bills[bill].payer == payment.from)
+    :home(home) => home < @homes.size
+      and home != payment.from
+      and can_pay
+      and @homes[home].share.units + @homes[home].received.units + cents <= Int.max_value()
+  }
+}
+
+pub spec fn Ledger.has_terms_of(self, other: Ledger) -> Bool {
+  @homes.size == other.homes.size
+    and @bills.size == other.bills.size
+    and (every home, tally in @homes { tally.share == other.homes[home].share })
+    and every at, bill in @bills {
+      bill.amount == other.bills[at].amount and bill.payer == other.bills[at].payer
+    }
+}
+
 pub fn Ledger.record(edit self, payment: Payment) {
+  claim succeeds == (old self).can_take(payment)
+  claim @payments == if succeeds { old @payments + [payment] } else { old @payments }
+  claim @has_terms_of(old self)
+
   match payment.to {
     :bill(bill) => if payment.amount > @bills[bill].unpaid { fail Refusal.above_bill(bill) }
     :home(home) => if home == payment.from { fail Refusal.to_itself }

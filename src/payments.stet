@@ -99,10 +99,24 @@ fn refusal_text(refusal: Refusal, accounts: Accounts, ledger: Ledger) -> Text {
   }
 }
 
+// Every line can be read, and the ledger has just the payments that they hold, in their order.
+spec fn counts_all_of(ledger: Ledger, lines: [[u8]], names: Names) -> Bool {
+  lines.all(line => read_payment(line, names) succeeds)
+    and ledger.payments == lines.filter_map(line => read_payment(line, names) catch _ { none })
+}
+
 pub fn read_ledger(file: [u8], accounts: Accounts) -> Ledger {
+  claim if succeeds { result.is_for(accounts) }
+  claim if succeeds {
+    counts_all_of(result, file.split('\n').list(), Names(accounts))
+  }
+
   names = Names(accounts)
+  lines = file.split('\n').list()
   var ledger = Ledger(accounts)
-  for at, line in file.split('\n').list() {
+  for at, line in lines {
+    invariant ledger.is_for(accounts) and counts_all_of(ledger, lines[..at], names)
+
     number = at + 1
     read = read_payment(line, names) catch Mistake { message } { fail BadLine { number, message } }
     payment = read else continue
