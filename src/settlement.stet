@@ -1,13 +1,37 @@
 // Works out who still has to pay whom.
-import ./ledger { Ledger, Payee, Payment }
+import ./ledger {
+  Invoice, Ledger, Payee, Payment, cents_due, cents_from, cents_out, cents_to_bill, cents_to_home,
+}
 import ./numbers { Usd }
 
 // The payments that were made, and the list of those that remain.
 pub type Settlement { pub readonly ledger: Ledger, pub readonly remaining: List<Payment> }
+  claim settles(@remaining, @ledger)
+
+// Once the list is paid, every bill is paid in full, and each home is out exactly its share.
+spec fn settles(list: [Payment], ledger: Ledger) -> Bool {
+  (every at, bill in ledger.bills {
+    cents_to_bill(ledger.payments, at) + cents_to_bill(list, at) == bill.amount.units
+  })
+    and every home, tally in ledger.homes {
+      cents_out(ledger.payments, home) + cents_out(list, home) == tally.share.units
+    }
+}
 
 fn bill_payments(ledger: Ledger) -> List<Payment> {
+  claim every at, bill in ledger.bills { cents_to_bill(result, at) == bill.unpaid.units }
+  claim every home: Int { cents_out(result, home) == cents_due(ledger.bills, home) }
+
   var payments = List<Payment>()
   for at, bill in ledger.bills {
+    invariant every other, it in ledger.bills {
+      cents_to_bill(payments, other) == if other < at { it.unpaid.units } else { 0 }
+    }
+
+    invariant every home: Int {
+      cents_out(payments, home) == cents_due(ledger.bills[..at], home)
+    }
+
     if bill.unpaid > 0 {
       payments.push(Payment { from: bill.payer, amount: bill.unpaid, to: :bill(at) })
     }
@@ -16,17 +40,51 @@ fn bill_payments(ledger: Ledger) -> List<Payment> {
   payments
 }
 
+// What's unpaid of the bills whose payers are among the first `count` homes.
+spec fn cents_due_before(bills: [Invoice], count: Int) -> Int {
+  bills.sum(bill => if bill.payer < count { bill.unpaid.units } else { 0 })
+}
+
+proof fn one_more_payer(bills: [Invoice], home: Int) {
+  claim cents_due_before(bills, home + 1) == cents_due_before(bills, home) + cents_due(bills, home)
+}
+
 fn balances_after_bills(ledger: Ledger) -> List<Usd> {
-  List.filled_by(ledger.homes.size, home => {
-    ledger.homes[home].share + ledger.homes[home].received - ledger.paid_with_bills(home)
-  })
+  claim result.size == ledger.homes.size
+  claim every home, tally in ledger.homes {
+    result[home].units
+      == tally.share.units - cents_out(ledger.payments, home) - cents_due(ledger.bills, home)
+  }
+
+  claim result.sum(balance => balance.units) == 0
+
+  var balances = List<Usd>()
+  for home, tally in ledger.homes {
+    invariant balances.size == home
+    invariant balances.sum(balance => balance.units) + cents_due_before(ledger.bills, home)
+      == ledger.homes[..home].sum(it => it.share.units + it.received.units - it.paid.units)
+
+    proof one_more_payer(ledger.bills, home)
+    balances.push(tally.share + tally.received - ledger.paid_with_bills(home))
+  }
+
+  balances
 }
 
 // The first home that owes pays the first that's owed. Fewer payments would sometimes do, but this
 // way, making any one of them leaves the others as they were.
 fn repayments(take balances: List<Usd>) -> List<Payment> {
+  proved require balances.sum(balance => balance.units) == 0
+  claim every home, balance in old balances { cents_out(result, home) == balance.units }
+  claim every bill: Int { cents_to_bill(result, bill) == 0 }
+
   var payments = List<Payment>()
   while balances.find_where(balance => balance > 0) is some(from) {
+    invariant balances.sum(balance => balance.units) == 0
+    invariant every home, balance in old balances {
+      cents_out(payments, home) + balances[home].units == balance.units
+    }
+
     to = balances.find_where(balance => balance < 0) else panic("the balances add up to zero")
     amount = min(balances[from], -balances[to])
     balances[from] -= amount
