@@ -1,4 +1,6 @@
 // Works out who still has to pay whom.
+part paying_off
+
 import ./ledger {
   Invoice, Ledger, Payee, Payment, cents_due, cents_from, cents_out, cents_to_bill, cents_to_home,
 }
@@ -6,7 +8,8 @@ import ./numbers { Usd }
 
 // The payments that were made, and the list of those that remain.
 pub type Settlement { pub readonly ledger: Ledger, pub readonly remaining: List<Payment> }
-  claim settles(@remaining, @ledger)
+  claim settles(@remaining, @ledger) and follows_the_rules(@remaining, @ledger)
+  claim every payment in @remaining { @ledger.can_take(payment) }
 
 // Once the list is paid, every bill is paid in full, and each home is out exactly its share.
 spec fn settles(list: [Payment], ledger: Ledger) -> Bool {
@@ -18,9 +21,44 @@ spec fn settles(list: [Payment], ledger: Ledger) -> Bool {
     }
 }
 
+// Bills come first, in their order. Among repayments, neither those who pay nor those who are paid
+// ever go back to an earlier home, and no home is among both.
+spec fn comes_before(first: Payment, second: Payment) -> Bool {
+  match (first.to, second.to) {
+    (:bill(a), :bill(b)) => a < b
+    (:bill(_), :home(_)) => true
+    (:home(_), :bill(_)) => false
+    (:home(a), :home(b)) => first.from <= second.from
+      and a <= b
+      and (first.from < second.from or a < b)
+      and first.from != b
+      and second.from != a
+  }
+}
+
+spec fn may_be_listed(payment: Payment, ledger: Ledger) -> Bool {
+  payment.amount > 0 and payment.from < ledger.homes.size and match payment.to {
+    :bill(bill) => bill < ledger.bills.size and payment.from == ledger.bills[bill].payer
+    :home(home) => home < ledger.homes.size and home != payment.from
+  }
+}
+
+spec fn is_in_order(list: [Payment]) -> Bool {
+  every second in 0..list.size {
+    every first in 0..second { comes_before(list[first], list[second]) }
+  }
+}
+
+spec fn follows_the_rules(list: [Payment], ledger: Ledger) -> Bool {
+  is_in_order(list) and every payment in list { may_be_listed(payment, ledger) }
+}
+
 fn bill_payments(ledger: Ledger) -> List<Payment> {
   claim every at, bill in ledger.bills { cents_to_bill(result, at) == bill.unpaid.units }
   claim every home: Int { cents_out(result, home) == cents_due(ledger.bills, home) }
+  claim follows_the_rules(result, ledger) and every payment in result {
+    payment.to is :bill(at) and payment.amount == ledger.bills[at].unpaid
+  }
 
   var payments = List<Payment>()
   for at, bill in ledger.bills {
@@ -30,6 +68,11 @@ fn bill_payments(ledger: Ledger) -> List<Payment> {
 
     invariant every home: Int {
       cents_out(payments, home) == cents_due(ledger.bills[..at], home)
+    }
+
+    invariant follows_the_rules(payments, ledger)
+    invariant every payment in payments {
+      payment.to is :bill(done) and done < at and payment.amount == ledger.bills[done].unpaid
     }
 
     if bill.unpaid > 0 {
@@ -71,18 +114,40 @@ fn balances_after_bills(ledger: Ledger) -> List<Usd> {
   balances
 }
 
+spec fn is_repayment(payment: Payment, balances: [Usd]) -> Bool {
+  payment.amount > 0
+    and payment.to is :home(to)
+    and payment.from < balances.size
+    and to < balances.size
+    and payment.amount.units <= min(balances[payment.from].units, -balances[to].units)
+}
+
 // The first home that owes pays the first that's owed. Fewer payments would sometimes do, but this
 // way, making any one of them leaves the others as they were.
 fn repayments(take balances: List<Usd>) -> List<Payment> {
   proved require balances.sum(balance => balance.units) == 0
   claim every home, balance in old balances { cents_out(result, home) == balance.units }
   claim every bill: Int { cents_to_bill(result, bill) == 0 }
+  claim is_in_order(result) and every payment in result { is_repayment(payment, old balances) }
 
   var payments = List<Payment>()
   while balances.find_where(balance => balance > 0) is some(from) {
     invariant balances.sum(balance => balance.units) == 0
     invariant every home, balance in old balances {
       cents_out(payments, home) + balances[home].units == balance.units
+    }
+
+    invariant every home, balance in old balances {
+      min(balance, 0) <= balances[home] <= max(balance, 0)
+    }
+
+    invariant is_in_order(payments)
+    invariant every payment in payments {
+      is_repayment(payment, old balances)
+        and payment.to is :home(payee)
+        and (balances[payment.from] == 0 or balances[payee] == 0)
+        and (every home in 0..payment.from { balances[home] <= 0 })
+        and every home in 0..payee { balances[home] >= 0 }
     }
 
     to = balances.find_where(balance => balance < 0) else panic("the balances add up to zero")
@@ -96,6 +161,8 @@ fn repayments(take balances: List<Usd>) -> List<Payment> {
 }
 
 pub fn settle(take ledger: Ledger) -> Settlement {
+  claim identical(result.ledger, old ledger)
+
   remaining = bill_payments(ledger) + repayments(balances_after_bills(ledger))
   Settlement { ledger, remaining }
 }
