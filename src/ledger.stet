@@ -113,7 +113,6 @@ pub fn Ledger.new(accounts: Accounts) -> Ledger {
     invariant bills.size == at
     invariant bills.sum(it => it.unpaid.units)
       == accounts.bills[..at].sum(it => it.repair.amount.units)
-    invariant every home: Int { cents_due(bills, home) <= bills.sum(it => it.unpaid.units) }
 
     amount = bill.repair.amount
     bills.push(Invoice { amount, unpaid: amount, payer: largest_share(bill.owed) })

@@ -27,9 +27,9 @@ proof fn only_one_list(a: [Payment], b: [Payment], ledger: Ledger) {
 
   if a.size > 0 { first_line(a, ledger) }
   if b.size > 0 { first_line(b, ledger) }
-  prove a.is_empty() == b.is_empty()
   if a.size > 0 {
-    prove a[0] == b[0]
+    // The totals are the same, so the first lines are, and then so are the totals of the rest.
+    prove b.size > 0 and a[0] == b[0]
     only_one_list(a[1..], b[1..], ledger)
   }
 }

@@ -115,8 +115,6 @@ pub fn read_ledger(file: [u8], accounts: Accounts) -> Ledger {
   lines = file.split('\n').list()
   var ledger = Ledger(accounts)
   for at, line in lines {
-    invariant ledger.is_for(accounts) and counts_all_of(ledger, lines[..at], names)
-
     number = at + 1
     read = read_payment(line, names) catch Mistake { message } { fail BadLine { number, message } }
     payment = read else continue

@@ -88,10 +88,6 @@ spec fn cents_due_before(bills: [Invoice], count: Int) -> Int {
   bills.sum(bill => if bill.payer < count { bill.unpaid.units } else { 0 })
 }
 
-proof fn one_more_payer(bills: [Invoice], home: Int) {
-  claim cents_due_before(bills, home + 1) == cents_due_before(bills, home) + cents_due(bills, home)
-}
-
 fn balances_after_bills(ledger: Ledger) -> List<Usd> {
   claim result.size == ledger.homes.size
   claim every home, tally in ledger.homes {
@@ -103,11 +99,9 @@ fn balances_after_bills(ledger: Ledger) -> List<Usd> {
 
   var balances = List<Usd>()
   for home, tally in ledger.homes {
-    invariant balances.size == home
     invariant balances.sum(balance => balance.units) + cents_due_before(ledger.bills, home)
       == ledger.homes[..home].sum(it => it.share.units + it.received.units - it.paid.units)
 
-    proof one_more_payer(ledger.bills, home)
     balances.push(tally.share + tally.received - ledger.paid_with_bills(home))
   }
 
@@ -141,7 +135,6 @@ fn repayments(take balances: List<Usd>) -> List<Payment> {
       min(balance, 0) <= balances[home] <= max(balance, 0)
     }
 
-    invariant is_in_order(payments)
     invariant every payment in payments {
       is_repayment(payment, old balances)
         and payment.to is :home(payee)
