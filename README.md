@@ -2,7 +2,8 @@
 
 `road-costs` reads a text sketch of a shared road, and divides each repair bill among the homes whose
 way out crosses the work. It cuts a repair at driveways and forks, prices each piece by its length,
-and shares the piece equally among the homes beyond it.
+and shares the piece equally among the homes beyond it. Given the payments so far, it also says
+[who still pays whom](#settling-up).
 
     stet release -o out/road-costs                      # builds it
     out/road-costs examples/alder-lane.txt              # a summary, then every statement
@@ -57,8 +58,8 @@ You owe $860.00 in all.
 ```
 
 [examples/alder-lane.out](examples/alder-lane.out) has the whole report. Give `-` as the file to read
-standard input. The exit code is 1 if the sketch is refused, with a message that says where and why,
-2 for a wrong command line or a file that can't be read, and 3 if output was lost.
+standard input. The exit code is 1 if the sketch or a payment is refused, with a message that says
+where and why, 2 for a wrong command line or a file that can't be read, and 3 if output was lost.
 
 ## Drawing a sketch
 
@@ -112,10 +113,60 @@ ENTRANCE--------200--------------------------------------------500...(Ames)
 The calculation stops if a marker decreases away from the entrance, the road has a loop or a gap, a
 home isn't joined to it, a bracket's road is uncertain, or no home lies beyond some of the work.
 
+## Settling up
+
+    out/road-costs examples/alder-lane.txt --payments examples/alder-lane-payments.txt
+
+`--payments FILE` also works with `--home`. FILE may be `-`, unless the sketch is. It has one payment
+to a line, for a repair or to a neighbor:
+
+```text
+(Diaz) paid $4,400.00 for [Gravel]
+(Evans) paid $500 for [Culvert] "deposit"
+(Ames) paid $160 to (Diaz) "check 1042"
+(Chen) paid $500 to (Diaz)
+```
+
+Names and amounts are read as in the sketch. Extra spaces between parts, blank lines, and a quoted
+note after a payment or alone are ignored. Two equal lines are two payments, and the file may be
+empty. A home may pay for a repair that it doesn't share, or overpay a neighbor, and gets that back.
+
+A line is refused if it's in any other form, names a home or a repair that isn't in the sketch, is
+from a home to itself, or takes a repair's payments above its bill. The message gives the first bad
+line, as in `payments line 3`.
+
+A home's balance is its share of all repairs, less all that it paid, plus all that it received. The
+summary ends with the balances, and a list of the payments that remain:
+
+```text
+Settling up
+===========
+  Home       Share       Paid  Received     Balance
+  Ames     $160.00    $160.00     $0.00       $0.00
+  Brook    $760.00      $0.00     $0.00     $760.00
+  Chen     $860.00    $500.00     $0.00     $360.00
+  Evans  $2,110.00    $500.00     $0.00   $1,610.00
+  Diaz   $1,760.00  $4,400.00   $660.00  -$1,980.00
+
+  (Evans) pays $750.00 for [Culvert]
+  (Brook) pays $760.00 to (Diaz)
+  (Chen) pays $360.00 to (Diaz)
+  (Evans) pays $860.00 to (Diaz)
+```
+
+1. For each bill that isn't fully paid, in the bills' order, the home with the largest share of that
+   bill pays the rest, so the contractor gets one check. A tie goes by the order of the homes.
+2. With those counted as paid, the first home that owes pays the first home that's owed, as much as
+   both balances allow, until all are zero.
+
+To record a line of the list, add it to the file with `paid` in place of `pays`. Each statement ends
+with the home's share, the payments that it made or received, its balance, and its lines of the list.
+[examples/alder-lane-payments.out](examples/alder-lane-payments.out) has the whole report.
+
 ## What's proved, and what's tested
 
-The proofs start from the road and the brackets as they were read from the drawing, and stop at the
-amounts that are handed over for printing.
+The proofs start from the road and the brackets as they were read from the drawing, and from each
+payment as it was read from its line. They stop at the amounts that are handed over for printing.
 
 Proved, for every sketch that's accepted:
 
@@ -130,6 +181,16 @@ Proved, for every sketch that's accepted:
 - The shares of a piece are within a cent of each other, and a household owes only its shares.
 - No marker on the traced road is less than the one before it.
 
+Proved, for every file of payments that's accepted:
+
+- Every line could be read, and each payment is counted once, in the file's order. None changes
+  anyone's share, and no bill is overpaid.
+- Once the list is paid, every bill is paid in full, and each home is out exactly its share.
+- The list has the bills first, in their order, each paid by the first home with its largest share.
+  Then those who owe pay those who are owed, both in the order of the homes. No line is for $0.
+- Any one line of the list is accepted as the next payment. It then leaves the list, and the other
+  lines stay as they were. That a printed line reads back as the same payment is only tested.
+
 Also proved, of single steps:
 
 - A traced marker goes on the road with the distance that was read for it. The road takes it if and
@@ -140,6 +201,8 @@ Also proved, of single steps:
 - A bracket's stretch is cut only at driveways and forks.
 - The check for overlap refuses a bill's brackets only if they have some road in common. Dividing a
   bill is refused only if it has a piece that no home lies beyond.
+- A payment that was read is refused if and only if it's from a home to itself, takes a repair above
+  its bill, or makes the payments too large to add up.
 - The cells that are picked for a home's route are just those that were traced for its driveway and
   for the road on its way out. Drawing them is only tested.
 
@@ -151,7 +214,9 @@ Only tested:
   it's beside, refusing one beside two branches, and which brackets make one bill. So it's only
   tested that a repair is put on the right branch.
 - Who gets a leftover cent, and that the way a road is drawn never moves one.
-- That a sound sketch is accepted, and all that's printed.
+- Reading a line of payments: its form, its names and amount, and that it's only ignored if it's
+  blank or a note. Also which line a refusal names.
+- That a sound sketch or file of payments is accepted, and all that's printed.
 
 Besides examples, the tests:
 
@@ -167,8 +232,12 @@ Besides examples, the tests:
   counted, or else the sketch is refused.
 - Fill a bracket with up to four words, stretches and amounts in every order, and check that each
   stretch and amount is charged, or else the sketch is refused.
+- Add up to eight payments to those random roads, and compare what's printed or refused with a model.
+- Pay off the list in random orders, including after payments that are as large as can be added up.
+- Make one-character slips in a file of payments, and check that every amount is still counted, or
+  else the file is refused.
 - Send the report, one statement and the help to a full disk, and to a closed output.
-- Run a road of 1,000 homes through the built program.
+- Run a road of 1,000 homes through the built program, and settle up after 100,000 payments on one.
 
 Overflow, indexes and what a function requires of its caller are checked at run time wherever the
 compiler hasn't ruled out a mistake.
