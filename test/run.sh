@@ -35,9 +35,11 @@ expect_text err 'no such file or folder'
 
 # Whatever is printed, and however it's lost, it mustn't pass for complete or look like a crash.
 cp "$examples/alder-lane.txt" lane
+cp "$examples/alder-lane-payments.txt" paid
 for sketch in '' lane -; do
-  for options in '' '--home Chen' --help -h '--home Chen --help'; do
-    case "$sketch$options" in '' | '--home Chen') continue ;; esac  # These lack a sketch.
+  for options in '' '--home Chen' '--payments paid' --help -h '--home Chen --help'; do
+    # These lack a sketch.
+    case "$sketch$options" in '' | '--home Chen' | '--payments paid') continue ;; esac
     command="\"\$0\" $sketch $options < lane"
     expect_exit 0 sh -c "$command" "$PROGRAM"
     test -s out
