@@ -88,6 +88,7 @@ fn largest_share(shares: [Usd]) -> Size {
   shares.find_max_by(share => share) else panic("a road has a home")
 }
 
+// The shares and the bills are the sketch's, and each bill's payer has its largest share.
 pub spec fn Ledger.is_for(self, accounts: Accounts) -> Bool {
   @homes.size == accounts.layout.road.homes.size
     and @bills.size == accounts.bills.size
@@ -143,6 +144,7 @@ fn Ledger.has_room_for(self, payment: Payment) -> Bool {
   @paid_with_bills(payment.from).checked_add(payment.amount) is not none
 }
 
+// The payment isn't from a home to itself, doesn't overpay a bill, and leaves room for the sums.
 pub spec fn Ledger.can_take(self, payment: Payment) -> Bool {
   if payment.from >= @homes.size { return false }
   cents = payment.amount.units
@@ -159,6 +161,7 @@ pub spec fn Ledger.can_take(self, payment: Payment) -> Bool {
   }
 }
 
+// The two differ only in their payments.
 pub spec fn Ledger.has_terms_of(self, other: Ledger) -> Bool {
   @homes.size == other.homes.size
     and @bills.size == other.bills.size
