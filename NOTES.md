@@ -1,13 +1,16 @@
 # Notes
 
 ## Open questions
-None.
+- Who pays for a piece when every home beyond it is excused? The ticket on `except` has the other
+  homes make up an excused home's part, but here that would break rule 2 or 3, and dropping the piece
+  would break rule 1. So the sketch is refused, as for any work that no home drives over.
 
 ## Rules that must always hold
 1. Our shares add up to each bill, to the cent.
 2. I never pay for road beyond my own driveway.
 3. I never pay for a branch that I don't use.
-4. Everyone who drives over a piece of a repair pays the same for it, to within a cent.
+4. Everyone who drives over a piece of a repair pays the same for it, to within a cent. A home that's
+   excused from the bill is away, so it doesn't count as driving over it.
 5. If a distance marker decreases away from the entrance, nobody gets a statement.
 6. A sketch that can't be read in just one way is refused. No home or bill is silently left out.
 7. The route that's highlighted on my statement is my own way out, and nothing else.
@@ -20,6 +23,8 @@ None.
 11. When I record any one line of the list as paid, it leaves the list and the other lines stay as
     they were.
 12. Every payment that I write is counted or refused, and none changes anyone's share.
+13. My share of a bill that I'm excused from is nothing.
+14. Excusing a home from one bill changes nobody's share of another.
 
 ## Other rules
 - A bill is rounded twice: into pieces, and then among each piece's homes. So every line of a
@@ -50,12 +55,18 @@ None.
   marker.
 - Amounts are in dollars, with two decimal places or none, and can't be negative. Distances have up
   to three decimal places. A comma only separates thousands.
+- `except` is in lower case, with a space on each side. So `Except (` and `except(` are refused after
+  an amount, and are just part of a repair's name before the distances.
+- What's in parentheses after `except` is a home's name, even if it looks like a stretch or an amount,
+  or holds a square bracket.
+- An excused home still counts in where a bracket may be drawn, where a bill is cut, and which piece
+  gets a leftover cent.
 - A sketch with no repairs is accepted, and everyone owes $0.00. One with no homes is refused.
 - A refused sketch prints its first problem, and nothing on standard output.
 - A payment's parts need a space or a tab between them, and `paid`, `for` and `to` are in lower case.
   A line may have one note, at its end. A payment of $0 is counted.
-- Spaces around a name don't count in a payment, as in the sketch. Extra spaces inside one count in a
-  home's name, and not in a repair's.
+- Spaces around a name don't count in a payment or after `except`, as in the sketch. Extra spaces
+  inside one count in a home's name, and not in a repair's.
 - A line of payments that isn't UTF-8 is refused. So is one that would have a home pay more than
   $92,233,720,368,547,758.07 in all, counting the list, since that's too large to add up.
 - With `--payments`, no option may be given twice, so that no file's payments are left out.
