@@ -5,7 +5,8 @@ import ./road { Point, Road, way_out_goes_on }
 import ./shares { cents_in, share_equally }
 
 // The stretches shouldn't overlap, or the road that they have in common would count twice.
-pub data Repair { name: Text, amount: Usd, stretches: List<Stretch> }
+// `excused` has the homes that are away, and so don't count as driving over the work.
+pub data Repair { name: Text, amount: Usd, stretches: List<Stretch>, excused: List<Size> = [] }
   where amount >= 0 and stretches.size > 0
 
 // `shares` has an entry for each of the road's homes, which is none if it doesn't use the piece.
@@ -14,7 +15,7 @@ pub data Piece { stretch: Stretch, cost: Usd, shares: List<Usd?> }
 // `owed` has what each of the road's homes pays for the whole repair.
 pub data Bill { repair: Repair, pieces: List<Piece>, owed: List<Usd> }
 
-// Part of a repair that no home lies beyond, so that nobody can be asked to pay for it.
+// Part of a repair that nobody can be asked to pay for, since any home beyond it is excused.
 pub data Unused { stretch: Stretch }
 
 pub fn Piece.user_count(self) -> Size { @shares.count(share => share is not none) }
@@ -27,21 +28,29 @@ spec fn Piece.cents_from(self, home: Int) -> Int {
   if @shares.get(home) is some(some(share)) { share.units } else { 0 }
 }
 
-// The homes whose way out crosses the piece pay for all of it, and nobody else pays.
-spec fn Piece.is_paid_by_its_users(self, road: Road) -> Bool {
+spec fn uses_stretch(road: Road, home: Int, stretch: Stretch, excused: [Size]) -> Bool {
+  0 <= home < road.homes.size
+    and road.way_out_passes(road.homes[home].marker, stretch.toward)
+    and not excused.has(home)
+}
+
+// The homes whose way out crosses the piece, and that aren't excused, pay for all of it. Nobody
+// else pays.
+spec fn Piece.is_paid_by_its_users(self, road: Road, excused: [Size]) -> Bool {
   @shares.size == road.homes.size
     and cents_in(@shares) == @cost.units
-    and every at, home in road.homes {
-      (@shares[at] is not none) == road.way_out_passes(home.marker, @stretch.toward)
+    and every home, share in @shares {
+      (share is not none) == uses_stretch(road, home, @stretch, excused)
     }
 }
 
-// Nobody drives over any of the piece for free, and nobody who shares it misses any of it.
-spec fn Piece.is_shared_by_each_points_drivers(self, road: Road) -> Bool {
+// Only the excused go free on any of the piece, and nobody who shares it misses any of it.
+spec fn Piece.is_shared_by_each_points_drivers(self, road: Road, excused: [Size]) -> Bool {
   every point: Point {
     every at, home in road.homes {
       if @stretch.covers(point, road) {
-        (@shares.get(at) is some(some(_))) == road.way_out_crosses(home.marker, point)
+        (@shares.get(at) is some(some(_)))
+          == (road.way_out_crosses(home.marker, point) and not excused.has(at))
       }
     }
   }
@@ -76,8 +85,8 @@ spec fn Piece.is_fair(self, repair: Repair, road: Road) -> Bool {
   repair.includes(@stretch, road)
     and @stretch.is_unbroken(road)
     and @costs_by_length(repair)
-    and @is_paid_by_its_users(road)
-    and @is_shared_by_each_points_drivers(road)
+    and @is_paid_by_its_users(road, repair.excused)
+    and @is_shared_by_each_points_drivers(road, repair.excused)
     and @is_shared_equally()
     and @ends_by_every_payers_driveway(road)
 }
@@ -131,18 +140,27 @@ fn cut_repair(road: Road, repair: Repair) -> List<Stretch> {
   parts.sorted_by(part => (part.from, first_homes[part.toward], part.toward))
 }
 
-fn share_piece(road: Road, stretch: Stretch, cost: Usd, edit odd_cents: [Int]) -> Piece {
+fn share_piece(
+  road: Road,
+  stretch: Stretch,
+  cost: Usd,
+  excused: [Size],
+  edit odd_cents: [Int],
+) -> Piece {
   require stretch.is_on(road) and cost >= 0 and odd_cents.size == road.homes.size
-  claim fails == not road.homes.any(home => road.way_out_passes(home.marker, stretch.toward))
+  claim succeeds == any home in 0..road.homes.size { uses_stretch(road, home, stretch, excused) }
   claim if succeeds { result.stretch == stretch and result.cost == cost }
   claim if succeeds {
-    result.is_paid_by_its_users(road) and result.is_shared_equally()
+    result.is_paid_by_its_users(road, excused) and result.is_shared_equally()
   }
 
   claim if succeeds { result.ends_by_every_payers_driveway(road) }
-  claim if succeeds and stretch.is_unbroken(road) { result.is_shared_by_each_points_drivers(road) }
+  claim if succeeds and stretch.is_unbroken(road) {
+    result.is_shared_by_each_points_drivers(road, excused)
+  }
 
-  is_user = road.homes_beyond(stretch.toward)
+  var is_user = road.homes_beyond(stretch.toward)
+  for home in excused { is_user[home] = false }
   if not is_user.has(true) { fail Unused { stretch } }
   prove every home in road.homes {
     if road.way_out_passes(home.marker, stretch.toward) { stretch.to <= road.distance(home.marker) }
@@ -184,7 +202,7 @@ pub fn divide(road: Road, repair: Repair) -> Bill {
   // A repair is only refused if no home uses some part of it.
   claim if fails Unused { stretch } {
     repair.includes(stretch, road)
-      and not road.homes.any(home => road.way_out_passes(home.marker, stretch.toward))
+      and not any home in 0..road.homes.size { uses_stretch(road, home, stretch, repair.excused) }
   }
 
   stretches = cut_repair(road, repair)
@@ -197,7 +215,7 @@ pub fn divide(road: Road, repair: Repair) -> Bill {
     invariant pieces.map(piece => piece.stretch) == stretches[..at]
     invariant owed.sum(it => it.units) == costs[..at].sum(it => it.units)
 
-    piece = share_piece(road, stretch, costs[at], edit odd_cents)
+    piece = share_piece(road, stretch, costs[at], repair.excused, edit odd_cents)
     prove piece.costs_by_length(repair)
     add_shares(edit owed, piece)
     pieces.push(piece)

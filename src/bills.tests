@@ -3,8 +3,8 @@ import ./sample_road { forked_road }
 
 fn stretch(from: Distance, to: Distance, toward: Size) -> Stretch { Stretch { from, to, toward } }
 
-fn repair(amount: Usd, stretches: [Stretch]) -> Repair {
-  Repair { name: "Gravel", amount, stretches }
+fn repair(amount: Usd, stretches: [Stretch], excused: [Size] = []) -> Repair {
+  Repair { name: "Gravel", amount, stretches, excused }
 }
 
 test "each piece costs by its length, and is shared by the homes beyond it" {
@@ -45,5 +45,25 @@ test "work that no home lies beyond can't be divided" {
   end = road.add_marker(4, 700)
   expect divide(road, repair(100, [stretch(500, 650, end)])) fails Unused {
     stretch: Stretch { from: 600, to: 650, .. },
+  }
+}
+
+test "an excused home pays nothing, and the rest share the same pieces" {
+  bill = divide(forked_road(), repair(600.03, [stretch(0, 600, 4)], excused: [0]))
+  expect bill.pieces.map(piece => piece.cost) == [100.01, 200.01, 300.01]
+  expect bill.pieces.map(piece => piece.user_count()) == [2, 2, 1]
+  expect bill.owed == [0, 150.01, 450.02]
+  expect not bill.is_shared_by(0)
+}
+
+test "excusing a home twice, or one that has no share, moves no money" {
+  work = [stretch(100, 300, 2)]
+  expect divide(forked_road(), repair(90, work, excused: [1, 1])).owed == [0, 0, 90]
+  expect divide(forked_road(), repair(90, work, excused: [0])).owed == [0, 45, 45]
+}
+
+test "work that only excused homes lie beyond can't be divided" {
+  expect divide(forked_road(), repair(600, [stretch(0, 600, 4)], excused: [2])) fails Unused {
+    stretch: Stretch { from: 300, to: 600, .. },
   }
 }
