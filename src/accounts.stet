@@ -115,14 +115,21 @@ fn bill_for(road: Road, group: [Bracket]) -> Bill {
 
   check_no_overlap(road, group)
   stretches = group.map(bracket => bracket.stretch)
-  repair = Repair { name: group[0].name, amount: amount_of(group), stretches }
+  excused = group.flat_map(bracket => bracket.excused)
+  repair = Repair { name: group[0].name, amount: amount_of(group), stretches, excused }
   divide(road, repair) catch Unused { stretch } {
     bracket = group.first_where(it => it.stretch.overlaps(stretch, road))
       else panic("a piece is part of one of its repair's brackets")
+    has_excused_homes = road.homes_beyond(stretch.toward).has(true)
     fail problem(
       bracket.at,
       "no home's way out crosses {distance_text(stretch.from)}-{distance_text(stretch.to)}, "
-        + "so nobody can be charged for that part of {bracket.name}",
+        + "so nobody can be charged for that part of {bracket.name}"
+        + if has_excused_homes {
+          "; every home beyond it is excused, and so doesn't count"
+        } else {
+          ""
+        },
     )
   }
 }

@@ -43,6 +43,21 @@ test "work past the last driveway is refused" {
     == "line 1, column 20: no home's way out crosses 500-550, so nobody can be charged for that part of Gravel"
 }
 
+test "a home is excused from all of a bill's brackets, and from no other bill" {
+  expect owed("[Snow 0-500]", "[snow 300-400 $600 except ( AMES )]")
+    == "Snow [0.00, 250.00, 350.00]"
+  expect owed("[Gravel 0-500 $1,500]", "[Ditch 0-400 $80 except (Diaz)]")
+    == "Gravel [100.00, 400.00, 1000.00]; Ditch [10.00, 70.00, 0.00]"
+}
+
+test "work that only excused homes lie beyond is refused, in whichever bracket it is" {
+  expect owed("[Snow 0-500]", "[Snow 300-400 $5 except (Diaz)]")
+    == "line 1, column 20: no home's way out crosses 300-500, so nobody can be charged for that part of Snow; "
+      + "every home beyond it is excused, and so doesn't count"
+  expect owed("[Snow 0-550]", "[Snow 300-400 $5 except (Ames)]")
+    == "line 1, column 20: no home's way out crosses 500-550, so nobody can be charged for that part of Snow"
+}
+
 test "bills that are too large to add up are refused" {
   expect owed("[A 0-500 $92,233,720,368,547,758.07]", "[B 0-400 $0.01]")
     == "line 6, column 19: with this one, the bills are too large to add up"

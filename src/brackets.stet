@@ -7,9 +7,10 @@ import ./road { Home, Point, Road, way_out_goes_on, way_out_splits }
 import ./sketch { Label, Position, Problem, Sketch, problem }
 import ./trace { Layout }
 
-pub data Bracket { at: Position, name: Text, amount: Usd?, stretch: Stretch }
+// `excused` has the homes that follow `except`, by their places in the order of the homes.
+pub data Bracket { at: Position, name: Text, amount: Usd?, stretch: Stretch, excused: List<Size> }
 
-data Wording { name: Text, from: Distance, to: Distance, amount: Usd? }
+data Wording { name: Text, from: Distance, to: Distance, amount: Usd?, excused: List<Text> = [] }
 
 // Only the end of a bracket is charged, so a stretch or an amount in its name would be left out.
 fn may_hide_stretch_or_amount(name: Str) -> Bool {
@@ -21,8 +22,50 @@ fn may_hide_stretch_or_amount(name: Str) -> Bool {
   false
 }
 
+fn skip_spaces(text: Str) -> Str { unicode.split_prefix_where(text, char => char.is_space()).1 }
+
+fn cut_word(text: Str) -> (Str, Str) {
+  unicode.split_prefix_where(skip_spaces(text), char => not char.is_space())
+}
+
+// Reads one or more homes, each with a space before it, and returns their names.
+fn read_home_names(text: Str) -> List<Text>? {
+  var names = List<Text>(), rest = text
+  loop {
+    home = skip_spaces(rest)
+    if home.size == rest.size { return none }
+    (name, after) = (try home.strip_prefix("(")).cut(')')
+    names.push(unicode.trim(name))
+    rest = try after
+    if rest.is_empty() { return names }
+  }
+}
+
+// Returns a bracket's text without any `except` that follows its amount, and the homes that it
+// names.
+fn cut_excused(text: Str, at: Position) -> (Str, List<Text>) {
+  // A repair's name can't hold a $, but a home's can. So it's the first that starts the amount.
+  amount_start = text.find('$') else return (text, [])
+  (_, after_amount) = cut_word(text[amount_start..])
+  ("except", homes) = cut_word(after_amount) else return (text, [])
+  names = read_home_names(homes) else fail problem(
+    at,
+    "write one or more homes after except, and nothing else: except (Ames) (Chen)",
+  )
+  (text[..text.size - after_amount.size], names)
+}
+
 fn read_wording(text: Str, at: Position) -> Wording {
-  var words = unicode.words(text), amount: Usd? = none
+  (repair, excused) = cut_excused(text, at)
+  var words = unicode.words(repair), amount: Usd? = none
+  if words.join(" ").contains("except (") {
+    fail problem(
+      at,
+      "except and its homes go right after the bill's amount, as in [Snow 0-500 $600 except (Ames)]; "
+        + "a repair's name can't hold \"except (\"",
+    )
+  }
+
   if words.last() is some(last) and last.starts_with("$") {
     amount = read_money(last)
       else fail problem(at, "can't read {last} as an amount, such as $1,200 or $85.50")
@@ -48,7 +91,7 @@ fn read_wording(text: Str, at: Position) -> Wording {
     fail problem(at, "a repair runs from a smaller distance to a larger one")
   }
 
-  Wording { name, from, to, amount }
+  Wording { name, from, to, amount, excused }
 }
 
 fn is_bracket(sketch: Sketch, at: Position) -> Bool {
@@ -229,10 +272,15 @@ pub fn read_brackets(sketch: Sketch, layout: Layout) -> List<Bracket> {
     for at in sketch.labels[driveway.end].positions() { name_of[at] = home }
   }
 
+  home_called = layout.road.homes_by_name()
   var brackets = List<Bracket>()
   for label in sketch.labels {
     :bracket(text) = label.meaning else continue
     wording = read_wording(text, label.at)
+    excused = wording.excused.map(
+      name => home_called.get(unicode.name_key(name))
+        else fail problem(label.at, "the sketch has no home called ({name})")
+    )
     alongside = cells_alongside(sketch, label)
     stretches = alongside.filter_map(at => leads_to.get(at))
     markers = alongside.filter_map(at => marker_at.get(at))
@@ -243,7 +291,13 @@ pub fn read_brackets(sketch: Sketch, layout: Layout) -> List<Bracket> {
     check_not_on_other_branch(layout.road, markers, toward, wording, label.at)
     stretch = Stretch { from: wording.from, to: wording.to, toward }
     check_clear_of_homes(layout.road, driveways, names, stretch, label.at)
-    brackets.push(Bracket { at: label.at, name: wording.name, amount: wording.amount, stretch })
+    brackets.push(Bracket {
+      at: label.at,
+      name: wording.name,
+      amount: wording.amount,
+      stretch,
+      excused,
+    })
   }
 
   brackets

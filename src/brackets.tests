@@ -162,3 +162,72 @@ test "a stretch or an amount that's written another way is just part of the name
   name = "Potholes {each("0 to 100,", "0 - 100", "200 dollars")}"
   expect on_fork(beside: "[{name} 300-400 $5]") == "{name} 300-400 toward 420"
 }
+
+test "a bracket may end with except and its homes, whatever their names hold" {
+  at = Position { row: 0, column: 0 }
+  name = each("Ames", "Mary  Ann", "Lot 1-2", "$5 except", "except", `"Zoë"`)
+  space = each(" ", "   ", "\u{2003}")
+  text = ["Snow (north)", "1-2", "$5", "except", "({name})", "( Chen )"].join(space)
+  expect read_wording(text, at)
+    == Wording { name: "Snow (north)", from: 1, to: 2, amount: 5, excused: [name, "Chen"] }
+}
+
+test "except is refused unless homes follow it, with spaces between, and nothing else" {
+  ending = each(
+    "",
+    " Chen",
+    " (Chen",
+    " ((Chen))",
+    " (Chen)(Diaz)",
+    " (Chen), (Diaz)",
+    " (Chen) and (Diaz)",
+    " (Chen) except (Diaz)",
+    ` (Chen) "away"`,
+    " (Chen) $50",
+    " (Chen) 0-100",
+    " (Chen) 0-100 $50",
+    " 0-100 $50",
+  )
+  expect on_fork(beside: "[A 300-400 $5 except{ending}]")
+    .starts_with("write one or more homes after except")
+}
+
+test "except and its homes are refused anywhere but right after the amount" {
+  bracket = each(
+    "[A 300-400 except (Diaz)]",
+    "[A 300-400 except (Diaz) $5]",
+    "[A except (Diaz) 300-400]",
+    "[A except   (north end) 300-400 $5]",
+    "[except (Diaz) 300-400 $5]",
+    "[A except (Diaz) 300-400 $5 except (Diaz)]",
+    "[A 300-400 $5 all except (Diaz)]",
+    "[A 300-400 $5except (Diaz)]",
+  )
+  expect on_fork(beside: bracket)
+    .starts_with("except and its homes go right after the bill's amount")
+}
+
+test "homes after an amount are refused without a plain except" {
+  ending = each("(Diaz)", "Except (Diaz)", "except(Diaz)", "excepting (Diaz)")
+  expect on_fork(beside: "[A 300-400 $5 {ending}]").starts_with("write a repair like this")
+}
+
+test "a name may hold except, if no space and parenthesis follow" {
+  name = each("except", "All except ditch (north)", "A except(Diaz)", "A Except (Diaz)")
+  expect on_fork(beside: "[{name} 300-400 $5{each("", " except (Diaz)")}]")
+    == "{name} 300-400 toward 420"
+}
+
+test "an excused home has to be in the sketch" {
+  name = each("Dias", "Di az", "A", "")
+  expect on_fork(beside: "[A 300-400 $5 except (Diaz) ({name})]")
+    == "the sketch has no home called ({name})"
+}
+
+test "excusing a home doesn't let a bracket be beside its driveway" {
+  expect located([
+    `ENTRANCE----------200-----------------500..(Ames)`,
+    `                   : [A 0-250 $5 except (Brook)]`,
+    `                (Brook)`,
+  ]).starts_with("this bracket is beside the driveway of (Brook)")
+}

@@ -641,3 +641,68 @@ test "a second file of payments is refused, and doesn't replace the first" with 
     }
   })
 }
+
+test "a home is told that it's excused, even from work that isn't on its way out" with scenarios {
+  sketch = """
+                      [Snow 200-500 $300 except (Ames)  (ames)]
+    ENTRANCE------200--------------------------------------------500...(Brook)
+                   :
+                 (Ames)
+
+    """
+  stdout = """
+    Statement for Ames
+    ==================
+    Your driveway meets the road at 200. Your way out is drawn with #.
+
+                      [Snow 200-500 $300 except (Ames)  (ames)]
+    ENTRANCE######200--------------------------------------------500...(Brook)
+                   #
+                 *Ames*
+
+    Snow, a bill of $300.00: you are excused
+
+    You owe $0.00 in all.
+
+    """
+  with_tool(() => {
+    write_file("road.txt", sketch)
+    expect run_command("road.txt --home Ames") == CommandResult { stdout }
+  })
+}
+
+fn expect_bad_bracket(bracket: Str, message: Str) {
+  input = """
+    {bracket}
+    ENTRANCE------200------------------------------500...(Brook)
+                   :
+                 (Ames)
+
+    """
+  stderr = "road-costs: line 1, column 1: {message}\n  {bracket}\n  ^\n"
+  with_tool(() => {
+    expect run_command("-", input: input) == CommandResult { exit_code: 1, stderr }
+  })
+}
+
+test "excusing a home that isn't in the sketch is refused" with scenarios {
+  expect_bad_bracket(
+    "[Snow 0-500 $600 except (Ames) (Amos)]",
+    "the sketch has no home called (Amos)",
+  )
+}
+
+test "except is refused with no home after it, or with anything else" with scenarios {
+  expect_bad_bracket(
+    each("[Snow 0-500 $600 except]", "[Snow 0-500 $600 except (Ames) $50]"),
+    "write one or more homes after except, and nothing else: except (Ames) (Chen)",
+  )
+}
+
+test "except is refused in a repair's name, or with no amount before it" with scenarios {
+  expect_bad_bracket(
+    each("[Snow except (Ames) 0-500 $600]", "[Snow 0-500 except (Ames)]"),
+    "except and its homes go right after the bill's amount, as in [Snow 0-500 $600 except (Ames)]; "
+      + `a repair's name can't hold "except ("`,
+  )
+}

@@ -54,8 +54,7 @@ fn parts_of(line: Str) -> List<Part> {
 }
 
 fn Names.new(accounts: Accounts) -> Names {
-  var names = Names { homes: Map(), bills: Map() }
-  for at, home in accounts.layout.road.homes { names.homes[unicode.name_key(home.name)] = at }
+  var names = Names { homes: accounts.layout.road.homes_by_name(), bills: Map() }
   for at, bill in accounts.bills { names.bills[unicode.name_key(bill.repair.name)] = at }
   names
 }

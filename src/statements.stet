@@ -8,6 +8,7 @@ import ./summary { heading, indented_table, payment_lines, piece_cells, piece_ti
 
 fn bill_section(bill: Bill, home: Size) -> Text {
   title = "{bill.repair.name}, a bill of {money_text(bill.repair.amount)}"
+  if bill.repair.excused.has(home) { return "{title}: you are excused\n" }
   if not bill.is_shared_by(home) { return "{title}: not on your way out\n" }
 
   var rows: List<List<Text>> = [piece_titles + ["Homes", "Your share"]]
