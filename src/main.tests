@@ -642,6 +642,397 @@ test "a second file of payments is refused, and doesn't replace the first" with 
   })
 }
 
+test "a home is excused from the plowing, and still pays for gravel" with scenarios {
+  sketch = """
+    [Gravel 0-500 $1,000]
+    [Snow 0-500 $600 except (Ames)]
+    ENTRANCE------200------------350-----------500...(Chen)
+                   :              :
+                 (Ames)        (Brook)
+
+    """
+  stdout = """
+    Gravel: $1,000.00
+    =================
+      From   To  Length     Cost  Shared by
+         0  200     200  $400.00  Ames, Brook, Chen
+       200  350     150  $300.00  Brook, Chen
+       350  500     150  $300.00  Chen
+
+      Home     Share
+      Ames   $133.34
+      Brook  $283.33
+      Chen   $583.33
+
+    Snow: $600.00
+    =============
+      From   To  Length     Cost  Shared by
+         0  200     200  $240.00  Brook, Chen
+       200  350     150  $180.00  Brook, Chen
+       350  500     150  $180.00  Chen
+
+      Home     Share
+      Brook  $210.00
+      Chen   $390.00
+
+    All repairs: $1,600.00
+    ======================
+      Home      Owes
+      Ames   $133.34
+      Brook  $493.33
+      Chen   $973.33
+
+
+    Statement for Ames
+    ==================
+    Your driveway meets the road at 200. Your way out is drawn with #.
+
+    [Gravel 0-500 $1,000]
+    [Snow 0-500 $600 except (Ames)]
+    ENTRANCE######200------------350-----------500...(Chen)
+                   #              :
+                 *Ames*        (Brook)
+
+    Gravel, a bill of $1,000.00: you pay $133.34
+      From   To  Length     Cost  Homes  Your share
+         0  200     200  $400.00      3     $133.34
+
+    Snow, a bill of $600.00: you are excused
+
+    You owe $133.34 in all.
+
+
+    Statement for Brook
+    ===================
+    Your driveway meets the road at 350. Your way out is drawn with #.
+
+    [Gravel 0-500 $1,000]
+    [Snow 0-500 $600 except (Ames)]
+    ENTRANCE######200############350-----------500...(Chen)
+                   :              #
+                 (Ames)        *Brook*
+
+    Gravel, a bill of $1,000.00: you pay $283.33
+      From   To  Length     Cost  Homes  Your share
+         0  200     200  $400.00      3     $133.33
+       200  350     150  $300.00      2     $150.00
+
+    Snow, a bill of $600.00: you pay $210.00
+      From   To  Length     Cost  Homes  Your share
+         0  200     200  $240.00      2     $120.00
+       200  350     150  $180.00      2      $90.00
+
+    You owe $493.33 in all.
+
+
+    Statement for Chen
+    ==================
+    Your driveway meets the road at 500. Your way out is drawn with #.
+
+    [Gravel 0-500 $1,000]
+    [Snow 0-500 $600 except (Ames)]
+    ENTRANCE######200############350###########500###*Chen*
+                   :              :
+                 (Ames)        (Brook)
+
+    Gravel, a bill of $1,000.00: you pay $583.33
+      From   To  Length     Cost  Homes  Your share
+         0  200     200  $400.00      3     $133.33
+       200  350     150  $300.00      2     $150.00
+       350  500     150  $300.00      1     $300.00
+
+    Snow, a bill of $600.00: you pay $390.00
+      From   To  Length     Cost  Homes  Your share
+         0  200     200  $240.00      2     $120.00
+       200  350     150  $180.00      2      $90.00
+       350  500     150  $180.00      1     $180.00
+
+    You owe $973.33 in all.
+
+    """
+  with_tool(() => {
+    write_file("road.txt", sketch)
+    expect run_command("road.txt") == CommandResult { stdout }
+  })
+}
+
+test "homes are excused from a bill that covers two branches" with scenarios {
+  sketch = """
+                              [Snow 0-900 $1,100.03 except (lot 7) (AMES)]
+    ENTRANCE----200------500----------------------------------------------------900...(Diaz)
+                 :        |
+              (Ames)      | [Snow 500-700]
+                          |
+                (Chen)...700...(Lot 7)
+                          :
+                       (Evans)
+
+    """
+  stdout = """
+    Snow: $1,100.03
+    ===============
+      From   To  Length     Cost  Shared by
+         0  200     200  $200.01  Chen, Evans, Diaz
+       200  500     300  $300.01  Chen, Evans, Diaz
+       500  700     200  $200.00  Chen, Evans
+       500  900     400  $400.01  Diaz
+
+      Home     Share
+      Chen   $266.68
+      Evans  $266.67
+      Diaz   $566.68
+
+    All repairs: $1,100.03
+    ======================
+      Home      Owes
+      Ames     $0.00
+      Chen   $266.68
+      Evans  $266.67
+      Lot 7    $0.00
+      Diaz   $566.68
+
+
+    Statement for Ames
+    ==================
+    Your driveway meets the road at 200. Your way out is drawn with #.
+
+                              [Snow 0-900 $1,100.03 except (lot 7) (AMES)]
+    ENTRANCE####200------500----------------------------------------------------900...(Diaz)
+                 #        |
+              *Ames*      | [Snow 500-700]
+                          |
+                (Chen)...700...(Lot 7)
+                          :
+                       (Evans)
+
+    Snow, a bill of $1,100.03: you are excused
+
+    You owe $0.00 in all.
+
+
+    Statement for Chen
+    ==================
+    Your driveway meets the road at 700. Your way out is drawn with #.
+
+                              [Snow 0-900 $1,100.03 except (lot 7) (AMES)]
+    ENTRANCE####200######500----------------------------------------------------900...(Diaz)
+                 :        #
+              (Ames)      # [Snow 500-700]
+                          #
+                *Chen*###700...(Lot 7)
+                          :
+                       (Evans)
+
+    Snow, a bill of $1,100.03: you pay $266.68
+      From   To  Length     Cost  Homes  Your share
+         0  200     200  $200.01      3      $66.67
+       200  500     300  $300.01      3     $100.01
+       500  700     200  $200.00      2     $100.00
+
+    You owe $266.68 in all.
+
+
+    Statement for Evans
+    ===================
+    Your driveway meets the road at 700. Your way out is drawn with #.
+
+                              [Snow 0-900 $1,100.03 except (lot 7) (AMES)]
+    ENTRANCE####200######500----------------------------------------------------900...(Diaz)
+                 :        #
+              (Ames)      # [Snow 500-700]
+                          #
+                (Chen)...700...(Lot 7)
+                          #
+                       *Evans*
+
+    Snow, a bill of $1,100.03: you pay $266.67
+      From   To  Length     Cost  Homes  Your share
+         0  200     200  $200.01      3      $66.67
+       200  500     300  $300.01      3     $100.00
+       500  700     200  $200.00      2     $100.00
+
+    You owe $266.67 in all.
+
+
+    Statement for Lot 7
+    ===================
+    Your driveway meets the road at 700. Your way out is drawn with #.
+
+                              [Snow 0-900 $1,100.03 except (lot 7) (AMES)]
+    ENTRANCE####200######500----------------------------------------------------900...(Diaz)
+                 :        #
+              (Ames)      # [Snow 500-700]
+                          #
+                (Chen)...700###*Lot 7*
+                          :
+                       (Evans)
+
+    Snow, a bill of $1,100.03: you are excused
+
+    You owe $0.00 in all.
+
+
+    Statement for Diaz
+    ==================
+    Your driveway meets the road at 900. Your way out is drawn with #.
+
+                              [Snow 0-900 $1,100.03 except (lot 7) (AMES)]
+    ENTRANCE####200######500####################################################900###*Diaz*
+                 :        |
+              (Ames)      | [Snow 500-700]
+                          |
+                (Chen)...700...(Lot 7)
+                          :
+                       (Evans)
+
+    Snow, a bill of $1,100.03: you pay $566.68
+      From   To  Length     Cost  Homes  Your share
+         0  200     200  $200.01      3      $66.67
+       200  500     300  $300.01      3     $100.00
+       500  900     400  $400.01      1     $400.01
+
+    You owe $566.68 in all.
+
+    """
+  with_tool(() => {
+    write_file("road.txt", sketch)
+    expect run_command("road.txt") == CommandResult { stdout }
+  })
+}
+
+test "an excused home gets back what it paid the contractor" with scenarios {
+  sketch = """
+    [Ditch 0-200 $90]
+    [Snow 0-500 $600.01 except (Ames)]
+    ENTRANCE------200--------------------------500...(Chen)
+                   :                            :
+                (Brook)                       (Ames)
+
+    """
+  payments = """
+    (Ames) paid $200 for [Snow] "deposit"
+    (Brook) paid $90 for [Ditch]
+
+    """
+  stdout = """
+    Ditch: $90.00
+    =============
+      From   To  Length    Cost  Shared by
+         0  200     200  $90.00  Brook, Ames, Chen
+
+      Home    Share
+      Brook  $30.00
+      Ames   $30.00
+      Chen   $30.00
+
+    Snow: $600.01
+    =============
+      From   To  Length     Cost  Shared by
+         0  200     200  $240.00  Brook, Chen
+       200  500     300  $360.01  Chen
+
+      Home     Share
+      Brook  $120.00
+      Chen   $480.01
+
+    All repairs: $690.01
+    ====================
+      Home      Owes
+      Brook  $150.00
+      Ames    $30.00
+      Chen   $510.01
+
+    Settling up
+    ===========
+      Home     Share     Paid  Received   Balance
+      Brook  $150.00   $90.00     $0.00    $60.00
+      Ames    $30.00  $200.00     $0.00  -$170.00
+      Chen   $510.01    $0.00     $0.00   $510.01
+
+      (Chen) pays $400.01 for [Snow]
+      (Brook) pays $60.00 to (Ames)
+      (Chen) pays $110.00 to (Ames)
+
+
+    Statement for Brook
+    ===================
+    Your driveway meets the road at 200. Your way out is drawn with #.
+
+    [Ditch 0-200 $90]
+    [Snow 0-500 $600.01 except (Ames)]
+    ENTRANCE######200--------------------------500...(Chen)
+                   #                            :
+                *Brook*                       (Ames)
+
+    Ditch, a bill of $90.00: you pay $30.00
+      From   To  Length    Cost  Homes  Your share
+         0  200     200  $90.00      3      $30.00
+
+    Snow, a bill of $600.01: you pay $120.00
+      From   To  Length     Cost  Homes  Your share
+         0  200     200  $240.00      2     $120.00
+
+    Your share is $150.00 in all.
+      (Brook) paid $90.00 for [Ditch]
+    You still owe $60.00.
+      (Brook) pays $60.00 to (Ames)
+
+
+    Statement for Ames
+    ==================
+    Your driveway meets the road at 500. Your way out is drawn with #.
+
+    [Ditch 0-200 $90]
+    [Snow 0-500 $600.01 except (Ames)]
+    ENTRANCE######200##########################500...(Chen)
+                   :                            #
+                (Brook)                       *Ames*
+
+    Ditch, a bill of $90.00: you pay $30.00
+      From   To  Length    Cost  Homes  Your share
+         0  200     200  $90.00      3      $30.00
+
+    Snow, a bill of $600.01: you are excused
+
+    Your share is $30.00 in all.
+      (Ames) paid $200.00 for [Snow]
+    You are owed $170.00.
+      (Brook) pays $60.00 to (Ames)
+      (Chen) pays $110.00 to (Ames)
+
+
+    Statement for Chen
+    ==================
+    Your driveway meets the road at 500. Your way out is drawn with #.
+
+    [Ditch 0-200 $90]
+    [Snow 0-500 $600.01 except (Ames)]
+    ENTRANCE######200##########################500###*Chen*
+                   :                            :
+                (Brook)                       (Ames)
+
+    Ditch, a bill of $90.00: you pay $30.00
+      From   To  Length    Cost  Homes  Your share
+         0  200     200  $90.00      3      $30.00
+
+    Snow, a bill of $600.01: you pay $480.01
+      From   To  Length     Cost  Homes  Your share
+         0  200     200  $240.00      2     $120.00
+       200  500     300  $360.01      1     $360.01
+
+    Your share is $510.01 in all.
+    You still owe $510.01.
+      (Chen) pays $400.01 for [Snow]
+      (Chen) pays $110.00 to (Ames)
+
+    """
+  with_tool(() => {
+    write_file("road.txt", sketch)
+    write_file("paid.txt", payments)
+    expect run_command("road.txt --payments paid.txt") == CommandResult { stdout }
+  })
+}
+
 test "a home is told that it's excused, even from work that isn't on its way out" with scenarios {
   sketch = """
                       [Snow 200-500 $300 except (Ames)  (ames)]
