@@ -120,3 +120,18 @@ test "in a tie between branches, a nearer driveway comes before an earlier name"
     "{west}------ENTRANCE-----------------{east}",
   ]) == "Bell 50.01, Ames 50.00"
 }
+
+test "any home can be excused, and is matched as in payments" {
+  (drawn, written) = each(
+    ("Lot [7]", "lot [7]"),
+    ("Lot 1-2", " LOT 1-2 "),
+    (`$5 "Zoë"`, "$5 \"ZOE\u{308}\""),
+    ("Mary  Ann", "Mary\u{a0} Ann"),
+  )
+  expect totals([
+    "         [Snow 0-100 $50 except ({written})]",
+    "ENTRANCE-----------------------------------------100--200..({drawn})",
+    `                                                  :`,
+    `                                               (Ames)`,
+  ]) == "Ames 50.00, {drawn} 0.00"
+}

@@ -56,6 +56,26 @@ fn enclosed(rest: Str, closing: Str, at: Position) -> Str {
   fail problem(at, "this {opening} needs a {closing} after it, on the same line")
 }
 
+// Returns the bracket that `rest` starts with. Parentheses after its amount hold the name of an
+// excused home, so a [ or a ] in them is part of that name.
+fn leading_bracket(rest: Str, at: Position) -> Str {
+  var is_past_amount = false, is_in_home = false
+  for offset in 1..rest.size {
+    match rest[offset] {
+      '$' => is_past_amount = true
+      '(' if is_in_home => break
+      '(' => is_in_home = is_past_amount
+      ')' => is_in_home = false
+      '[' if not is_in_home => break
+      ']' if not is_in_home => return rest[..offset + 1]
+      else => {}
+    }
+  }
+
+  // Something was left open. If it's a home, that's reported when the bracket's words are read.
+  enclosed(rest, "]", at)
+}
+
 fn inside(token: Str) -> Str { unicode.trim(token[1..token.size - 1]) }
 
 // A point or a comma is only part of the number if a digit follows, so that dots can start a
@@ -80,7 +100,7 @@ fn read_label(rest: Str, at: Position) -> (Str, Meaning) {
       (token, :home(inside(token)))
     }
     '[' => {
-      token = enclosed(rest, "]", at)
+      token = leading_bracket(rest, at)
       (token, :bracket(inside(token)))
     }
     '"' => (enclosed(rest, "\"", at), :note)

@@ -13,6 +13,20 @@ test "each kind of label" {
     == [:entrance, :marker(1200.5), :home("Ann Lee"), :bracket("Gravel 0-9 $5"), :note]
 }
 
+test "a square bracket in an excused home's name doesn't end the bracket" {
+  words = "A 0-9 $5 except (Bo) ({each("Lot [7]", "]", "[", "] [B 0-9 $6")})"
+  expect meanings("[{words}] (Cy) [C 0-9]") == [:bracket(words), :home("Cy"), :bracket("C 0-9")]
+}
+
+test "a parenthesis that's left open doesn't hide the end of a bracket" {
+  words = each("A (1 0-9 $5", "A 0-9 $5 except (Bo")
+  expect meanings("[{words}]") == [:bracket(words)]
+  expect meanings("[{words}] (Cy) [C 0-9]") == [:bracket(words), :home("Cy"), :bracket("C 0-9")]
+  expect meanings("[A (1 0-9] [C 1) 0-9]") == [:bracket("A (1 0-9"), :bracket("C 1) 0-9")]
+  expect refusal("[A 0-9 $5 except (Bo) [C 0-9]")
+    == "line 1, column 1: this [ needs a ] after it, on the same line"
+}
+
 test "cells are found by row and column" {
   sketch = read_sketch("12-+\n   |")
   expect sketch.rows[0] == [:label(0), :label(0), :stroke(:dash), :corner]
