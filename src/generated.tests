@@ -6,13 +6,14 @@ pub data Growth { from: Pick, gap: Gap, has_home: Bool }
 pub type Growths = List<Growth> where 1 <= it.size <= 9
 pub data Choice { beside: Pick, from: Pick, to: Pick }
 pub type Choices = List<Choice> where 1 <= it.size <= 3
-pub data Order { choices: Choices, is_whole_road: Bool, amount: u16 }
+pub type Picks = List<Pick> where it.size <= 3
+pub data Order { choices: Choices, is_whole_road: Bool, amount: u16, excused: Picks }
 pub type Orders = List<Order> where it.size <= 3
 
 // Spot 0 is the entrance. Spot n's home, if it has one, is called Hn.
 pub data Spot { parent: Int, feet: Int, has_home: Bool }
 pub data Work { beside: Int, from: Int, to: Int }
-pub data Job { name: Text, cents: Int, works: List<Work> }
+pub data Job { name: Text, cents: Int, works: List<Work>, excused: List<Int> }
 
 pub fn children(spots: [Spot], parent: Int) -> List<Int> {
   List.filled_by(spots.size, at => at).filter(at => at > 0 and spots[at].parent == parent)
@@ -72,7 +73,8 @@ pub fn plan(spots: [Spot], orders: [Order]) -> List<Job> {
   for at, order in orders {
     works = if order.is_whole_road { whole_road(spots) } else { chosen_works(spots, order.choices) }
     if works.is_empty() { continue }
-    jobs.push(Job { name: ["R", "Q", "S"][at], cents: order.amount, works })
+    excused = order.excused.map(pick => homes(spots)[pick % homes(spots).size])
+    jobs.push(Job { name: ["R", "Q", "S"][at], cents: order.amount, works, excused })
   }
 
   jobs
@@ -96,10 +98,26 @@ pub fn drivers(spots: [Spot], foot: (Int, Int)) -> List<Int> {
   homes(spots).filter(home => feet_driven(spots, home).has(foot))
 }
 
+pub fn payers(spots: [Spot], job: Job, foot: (Int, Int)) -> List<Int> {
+  drivers(spots, foot).filter(home => not job.excused.has(home))
+}
+
 // Whether a job counts no foot twice, and has someone to pay for each.
 pub fn is_sound(spots: [Spot], job: Job) -> Bool {
   feet = feet_repaired(spots, job.works)
-  Set.of(feet).size == feet.size and feet.all(foot => not drivers(spots, foot).is_empty())
+  Set.of(feet).size == feet.size and feet.all(foot => not payers(spots, job, foot).is_empty())
+}
+
+// Plans the jobs that can be charged, and excuses as many of their homes as can be spared.
+pub fn sound_plan(spots: [Spot], orders: [Order]) -> List<Job> {
+  var jobs = plan(spots, orders)
+  for edit job in jobs {
+    for home in replace(edit job.excused, []) {
+      if is_sound(spots, Job { ..job, excused: job.excused + [home] }) { job.excused.push(home) }
+    }
+  }
+
+  jobs.filter(job => is_sound(spots, job))
 }
 
 pub table Slope | rows: Int | columns: Int | symbol: u8 {
@@ -134,7 +152,7 @@ fn Direction.moved(self, from: Place, steps: Int) -> Place {
 // Returns the direction that the road runs on in, and the one that its side branches leave in.
 fn Style.directions(self) -> (Direction, Direction) {
   east = if @goes_west { -1 } else { 1 }
-  level = Direction { rows: 0, columns: east, symbol: '-', span: 40, drive: 9 }
+  level = Direction { rows: 0, columns: east, symbol: '-', span: 80, drive: 9 }
   sloped = Direction {
     rows: @slope.rows,
     columns: @slope.columns,
@@ -194,6 +212,12 @@ fn canvas_text(canvas: Canvas) -> Text {
   lines.map(line => "{line.utf8_lossy()}\n").join("")
 }
 
+fn bracket_ending(job: Job) -> Text {
+  amount = " ${job.cents / 100}.{(job.cents % 100).zero_pad(2)}"
+  if job.excused.is_empty() { return amount }
+  "{amount} except {job.excused.map(home => "(H{home})").join(" ")}"
+}
+
 // With `starred`, draws the sketch as that home's statement should.
 pub fn draw(spots: [Spot], jobs: [Job], style: Style, starred: Int? = none) -> Text {
   route = if starred is some(home) { way_out(spots, home) } else { [] }
@@ -245,8 +269,8 @@ pub fn draw(spots: [Spot], jobs: [Job], style: Style, starred: Int? = none) -> T
   var stacked = List.filled(spots.size, 0)
   for job in jobs {
     for index, work in job.works {
-      amount = if index == 0 { " ${job.cents / 100}.{(job.cents % 100).zero_pad(2)}" } else { "" }
-      bracket = "[{job.name} {work.from}-{work.to}{amount}]"
+      ending = if index == 0 { bracket_ending(job) } else { "" }
+      bracket = "[{job.name} {work.from}-{work.to}{ending}]"
       start = bracket_start(style, places[work.beside], stacked[work.beside], bracket.size)
       write(edit canvas, start, bracket)
       stacked[work.beside] += 1

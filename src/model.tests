@@ -1,8 +1,10 @@
 // Draws generated roads, and compares their statements with a model that's written from SPEC.md.
 // The model doesn't cut anything into pieces. It asks who drives over each single foot of the work.
 import ./accounts { read_accounts }
+import ./bills { Bill }
 import ./generated {
-  Growths, Job, Orders, Pick, Style, draw, drivers, feet_repaired, grow, homes, is_sound, plan,
+  Growths, Job, Orders, Pick, Style, draw, feet_repaired, grow, homes, is_sound, payers, plan,
+  sound_plan,
 }
 import ./statements { statement }
 
@@ -32,11 +34,11 @@ fn cents_paid(text: Str, job: Job) -> Int {
   (_, some(rest)) =
     text.cut_text("\n{job.name}, a bill of ") else panic("a statement has each bill")
   line = rest.cut('\n').0
-  if line.ends_with("not on your way out") { return 0 }
+  if line.ends_with("not on your way out") or line.ends_with("you are excused") { return 0 }
   cents_after(line, "you pay $") else panic("a bill that's on the way out has a share")
 }
 
-test "a sketch is refused just when a bill counts road twice, or has road that no home uses" (
+test "a sketch is refused just when a bill counts road twice, or has road with nobody to pay" (
   growths: Growths,
   orders: Orders,
   style: Style,
@@ -48,7 +50,7 @@ test "a sketch is refused just when a bill counts road twice, or has road that n
 
 test "statements match the model" (growths: Growths, orders: Orders, is_even: Bool, style: Style) {
   spots = grow(growths)
-  var jobs = plan(spots, orders).filter(job => is_sound(spots, job))
+  var jobs = sound_plan(spots, orders)
   if is_even {
     for edit job in jobs {
       job.cents *= feet_repaired(spots, job.works).size * even_cents
@@ -67,14 +69,39 @@ test "statements match the model" (growths: Growths, orders: Orders, is_even: Bo
     feet = feet_repaired(spots, job.works)
     for home, text in by_spot {
       // Both sides are scaled up by the same factor, so that the exact share is a whole number.
-      driven = feet.filter(foot => drivers(spots, foot).has(home))
+      driven = feet.filter(foot => payers(spots, job, foot).has(home))
       scale = feet.size * even_cents
-      exact = driven.sum(foot => job.cents * even_cents / drivers(spots, foot).size)
+      exact = driven.sum(foot => job.cents * even_cents / payers(spots, job, foot).size)
       error = (cents_paid(text, job) * scale - exact).abs()
 
       // An uneven bill is rounded by less than a cent, at most twice for each foot driven.
       roundings = if is_even { 0 } else { 2 * driven.size }
       expect error <= roundings * scale
+    }
+  }
+}
+
+fn bill_called(name: Str, sketch: Str) -> Bill {
+  read_accounts(sketch).bills.first_where(bill => bill.repair.name == name)
+    else panic("each job has a bill")
+}
+
+test "excusing homes changes no other bill, and none of this one's pieces or costs" (
+  growths: Growths,
+  orders: Orders,
+  style: Style,
+) {
+  spots = grow(growths)
+  jobs = sound_plan(spots, orders)
+  sketch = draw(spots, jobs, style)
+  for changed in jobs {
+    unexcused = jobs.map(job => if job == changed { Job { ..job, excused: [] } } else { job })
+    for job in jobs {
+      before = bill_called(job.name, draw(spots, unexcused, style))
+      after = bill_called(job.name, sketch)
+      expect after.pieces.map(it => (it.stretch, it.cost))
+        == before.pieces.map(it => (it.stretch, it.cost))
+      if job != changed { expect after.owed == before.owed }
     }
   }
 }

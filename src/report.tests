@@ -4,15 +4,24 @@
 import ./accounts { Accounts, read_accounts }
 import ./generated {
   Growths, Job, Orders, Pick, Spot, Style, children, draw, drivers, feet_repaired, grow, homes,
-  is_sound, plan,
+  payers, sound_plan,
 }
 import ./payments { read_ledger }
 import ./settlement { settle }
 import ./statements { statement }
 import ./summary { summary }
 
-// `users` are in the order of the homes, and `paid` has each one's cents by its spot.
-data Run { from: Int, to: Int, users: List<Int>, cents: Int = 0, paid: Map<Int, Int> = Map() }
+// `users` are in the order of the homes, and `paid` has each one's cents by its spot. `first` is
+// the first home beyond the run, even if it's excused.
+data Run {
+  from: Int,
+  to: Int,
+  first: Int,
+  users: List<Int>,
+  cents: Int = 0,
+  paid: Map<Int, Int> = Map(),
+}
+
 data Divided { job: Job, runs: List<Run> }
 
 fn in_order(spots: [Spot], some_homes: [Int]) -> List<Int> {
@@ -34,14 +43,16 @@ fn runs_of(spots: [Spot], job: Job) -> List<Run> {
     feet = feet_repaired(spots, [work])
     for at, foot in feet {
       if at == 0 or has_junction(spots, feet[at - 1].0, foot.0) {
-        runs.push(Run { from: foot.1, to: foot.1, users: in_order(spots, drivers(spots, foot)) })
+        first = in_order(spots, drivers(spots, foot))[0]
+        users = in_order(spots, payers(spots, job, foot))
+        runs.push(Run { from: foot.1, to: foot.1, first, users })
       }
 
       runs[runs.size - 1].to += 1
     }
   }
 
-  runs.sorted_by(run => (run.from, spots[run.users[0]].feet, run.users[0]))
+  runs.sorted_by(run => (run.from, spots[run.first].feet, run.first))
 }
 
 // Rounds everything down, and then hands out the leftover cents one at a time.
@@ -112,6 +123,11 @@ fn model_statement(spots: [Spot], bills: [Divided], home: Int) -> List<Text> {
   ]
   for bill in bills {
     title = "{bill.job.name}, a bill of {dollars(bill.job.cents)}"
+    if bill.job.excused.has(home) {
+      lines.push("{title}: you are excused")
+      continue
+    }
+
     if not bill.is_used_by(home) {
       lines.push("{title}: not on your way out")
       continue
@@ -146,7 +162,7 @@ fn in_reading_order(jobs: [Job], sketch: Str) -> List<Job> {
 
 test "the report matches the model" (growths: Growths, orders: Orders, style: Style) {
   spots = grow(growths)
-  jobs = plan(spots, orders).filter(job => is_sound(spots, job))
+  jobs = sound_plan(spots, orders)
   sketch = draw(spots, jobs, style)
   bills = in_reading_order(jobs, sketch).map(job => divided(spots, job))
 
@@ -245,7 +261,7 @@ test "with payments, the report matches the model" (
   entries: Entries,
 ) {
   spots = grow(growths)
-  jobs = plan(spots, orders).filter(job => is_sound(spots, job))
+  jobs = sound_plan(spots, orders)
   sketch = draw(spots, jobs, style)
   bills = in_reading_order(jobs, sketch).map(job => divided(spots, job))
   everyone = in_order(spots, homes(spots))

@@ -59,3 +59,20 @@ test "a slip in a line is refused, or else changes nothing that's owed" {
     expect owed(after) == owed(before)
   }
 }
+
+test "after any slip in a bracket, its homes are still excused, or the sketch is refused" {
+  bracket = "[Snow 0-500 $600 except (Ames) (Chen)]"
+  road = """
+    ENTRANCE------------------------------------------100------200--500..(Diaz)
+                                                       :        :
+                                                     (Ames)   (Chen)
+    """
+  expect owed(read_accounts("{bracket}\n{road}")) == ["Ames 0.00", "Chen 0.00", "Diaz 600.00"]
+  (removed, added) = (each(0, 1), each("", " ", "\n", "\"", "7", "x", "$", "(", ")", "[", "]"))
+  for at in 0..bracket.size {
+    text = bracket[..at] + added + bracket[at + removed..]
+    accounts = read_accounts("{text}\n{road}") catch _ { continue }
+    expect owed(accounts) == ["Ames 0.00", "Chen 0.00", "Diaz {accounts.total}"]
+    expect accounts.total.units == cents_written(text)
+  }
+}
