@@ -101,6 +101,12 @@ spec fn Bill.asks_only_for_shares(self) -> Bool {
   every home, total in @owed { total.units == @pieces.sum(piece => piece.cents_from(home)) }
 }
 
+spec fn Bill.asks_nothing_of_the_excused(self) -> Bool {
+  every home, total in @owed {
+    if @repair.excused.has(home) { total == 0 }
+  }
+}
+
 // The pieces cover all of the work, and nothing else.
 spec fn Bill.covers_the_work(self, road: Road) -> Bool {
   every point: Point {
@@ -112,6 +118,7 @@ spec fn Bill.covers_the_work(self, road: Road) -> Bool {
 pub spec fn Bill.is_fair(self, road: Road) -> Bool {
   @adds_up(road)
     and @asks_only_for_shares()
+    and @asks_nothing_of_the_excused()
     and @covers_the_work(road)
     and every piece in @pieces { piece.is_fair(@repair, road) }
 }
@@ -160,7 +167,14 @@ fn share_piece(
   }
 
   var is_user = road.homes_beyond(stretch.toward)
-  for home in excused { is_user[home] = false }
+  for at, away in excused {
+    invariant every home, uses_piece in is_user {
+      uses_piece == uses_stretch(road, home, stretch, excused[..at])
+    }
+
+    is_user[away] = false
+  }
+
   if not is_user.has(true) { fail Unused { stretch } }
   prove every home in road.homes {
     if road.way_out_passes(home.marker, stretch.toward) { stretch.to <= road.distance(home.marker) }
