@@ -54,11 +54,29 @@ spec fn Accounts.leaves_out_none_of(self, brackets: [Bracket]) -> Bool {
   }
 }
 
+spec fn brackets_called(name: Str, brackets: [Bracket]) -> [Bracket] {
+  brackets.filter(bracket => unicode.name_key(bracket.name) == unicode.name_key(name))
+}
+
+// A home is excused from a bill just if a bracket with that bill's name excuses it.
+spec fn Accounts.excuses_as_written(self, brackets: [Bracket]) -> Bool {
+  every bill in @bills {
+    every home: Size {
+      bill.repair.excused.has(home)
+        == brackets_called(bill.repair.name, brackets).any(bracket => bracket.excused.has(home))
+    }
+  }
+}
+
 // Brackets with the same name are one repair. The repairs are in reading order.
 fn group_by_name(brackets: [Bracket]) -> List<List<Bracket>> {
   claim result.sum(group => cents_written(group)) == cents_written(brackets)
   claim every bracket in brackets {
     any group in result { group.has(bracket) }
+  }
+
+  claim every group in result {
+    group.size > 0 and group == brackets_called(group[0].name, brackets)
   }
 
   groups = brackets.group_by(bracket => unicode.name_key(bracket.name))
@@ -113,6 +131,12 @@ fn bill_for(road: Road, group: [Bracket]) -> Bill {
       and result.repair.amount.units == cents_written(group)
   }
 
+  claim if succeeds {
+    result.repair.name == group[0].name and every home: Size {
+      result.repair.excused.has(home) == group.any(bracket => bracket.excused.has(home))
+    }
+  }
+
   check_no_overlap(road, group)
   stretches = group.map(bracket => bracket.stretch)
   excused = group.flat_map(bracket => bracket.excused)
@@ -140,6 +164,15 @@ fn charge(take sketch: Sketch, take layout: Layout, brackets: [Bracket]) -> Acco
   }
 
   claim if succeeds { result.leaves_out_none_of(brackets) }
+  claim if succeeds { result.excuses_as_written(brackets) }
+
+  // Each bill comes from the road and its own brackets, and from nothing else.
+  claim if succeeds {
+    every bill in result.bills {
+      own = brackets_called(bill.repair.name, brackets)
+      bill_for(result.layout.road, own) succeeds and bill == bill_for(result.layout.road, own)
+    }
+  }
 
   var bills = List<Bill>(), total = Usd(0)
   groups = group_by_name(brackets)
@@ -159,9 +192,61 @@ fn charge(take sketch: Sketch, take layout: Layout, brackets: [Bracket]) -> Acco
   Accounts { sketch, layout, bills, total }
 }
 
+// The two lists differ at most in the homes that are excused from bills other than `name`.
+spec fn only_others_excuse_differently(name: Str, before: [Bracket], after: [Bracket]) -> Bool {
+  after.size == before.size and every at, bracket in before {
+    after[at] == Bracket { ..bracket, excused: after[at].excused }
+      and (after[at] == bracket or unicode.name_key(bracket.name) != unicode.name_key(name))
+  }
+}
+
+proof fn keeps_its_brackets(name: Str, before: [Bracket], after: [Bracket]) {
+  require only_others_excuse_differently(name, before, after)
+  claim brackets_called(name, after) == brackets_called(name, before)
+  decreases before.size
+
+  if before.size > 0 {
+    keeps_its_brackets(name, before[..before.size - 1], after[..after.size - 1])
+  }
+}
+
+// Whoever is excused from other bills, this one stays as it was, with everyone's share of it.
+pub proof fn excusing_changes_no_other_bill(
+  sketch: Sketch,
+  layout: Layout,
+  name: Str,
+  before: [Bracket],
+  after: [Bracket],
+) {
+  require only_others_excuse_differently(name, before, after)
+  claim if charge(sketch, layout, before) succeeds and charge(sketch, layout, after) succeeds {
+    every was in charge(sketch, layout, before).bills {
+      every now in charge(sketch, layout, after).bills {
+        if was.repair.name == name and now.repair.name == name { now == was }
+      }
+    }
+  }
+
+  keeps_its_brackets(name, before, after)
+  prove identical(brackets_called(name, after), brackets_called(name, before))
+  if charge(sketch, layout, before) succeeds and charge(sketch, layout, after) succeeds {
+    prove every was in charge(sketch, layout, before).bills {
+      if was.repair.name == name { was == bill_for(layout.road, brackets_called(name, before)) }
+    }
+
+    prove every was in charge(sketch, layout, after).bills {
+      if was.repair.name == name { was == bill_for(layout.road, brackets_called(name, before)) }
+    }
+  }
+}
+
 pub fn read_accounts(text: Str) -> Accounts {
   claim if succeeds {
     result.leaves_out_none_of(read_brackets(result.sketch, result.layout))
+  }
+
+  claim if succeeds {
+    result.excuses_as_written(read_brackets(result.sketch, result.layout))
   }
 
   sketch = read_sketch(text)
