@@ -228,16 +228,6 @@ pub proof fn excusing_changes_no_other_bill(
   }
 
   keeps_its_brackets(name, before, after)
-  prove identical(brackets_called(name, after), brackets_called(name, before))
-  if charge(sketch, layout, before) succeeds and charge(sketch, layout, after) succeeds {
-    prove every was in charge(sketch, layout, before).bills {
-      if was.repair.name == name { was == bill_for(layout.road, brackets_called(name, before)) }
-    }
-
-    prove every was in charge(sketch, layout, after).bills {
-      if was.repair.name == name { was == bill_for(layout.road, brackets_called(name, before)) }
-    }
-  }
 }
 
 pub fn read_accounts(text: Str) -> Accounts {
