@@ -74,6 +74,7 @@ written distances count.
 | `...` or `:` | A driveway, from a marker to a home. |
 | `(Chen)` | A home. |
 | `[Gravel 0-900 $4,400.00]` | A repair: its name, the distances that it runs between, and its bill. |
+| `[Snow 0-900 $600 except (Ames) (Chen)]` | A repair that some homes are [excused from](#excusing-a-home). |
 | `"Alder Lane"` | A note, which is ignored. |
 
 - **A line joins only what it points at.** So a `+` isn't joined to a marker that it touches, and two
@@ -93,8 +94,8 @@ written distances count.
 - **If the work goes past a fork,** put its bracket beside the branch where it ends.
 - **If one bill covers several branches,** give each a bracket with the same name, and write the
   amount in just one. Start the extra brackets at their forks, so that no road is counted twice.
-- **A repair's name can't hold a `$`, or a digit, a hyphen and a digit in a row.** The name is all
-  that comes before the distances that end the bracket, or that come just before its closing amount.
+- **A repair's name can't hold a `$`, `except (`, or a digit, a hyphen and a digit in a row.** The name
+  is all that comes before the distances that end the bracket, or that come just before its amount.
   So `[Potholes 0-100, 300-500 $900]` is refused, and so is the name `Snow 2025-26`, but
   `Snow 2025/26`, `Route 9` and `3/4-inch re-gravel` are fine. Homes' names and notes have no such
   limit.
@@ -112,6 +113,33 @@ ENTRANCE--------200--------------------------------------------500...(Ames)
 
 The calculation stops if a marker decreases away from the entrance, the road has a loop or a gap, a
 home isn't joined to it, a bracket's road is uncertain, or no home lies beyond some of the work.
+
+## Excusing a home
+
+A bracket may end, after its amount, with `except` and one or more homes, with spaces between. Here
+Ames pays for gravel, but Brook pays $210.00 of the plowing and Chen pays $390.00:
+
+```text
+[Gravel 0-500 $1,000]
+[Snow 0-500 $600 except (Ames)]
+ENTRANCE------200------------350-----------500...(Chen)
+               :              :
+             (Ames)        (Brook)
+```
+
+Those homes are excused from that whole bill, including its other brackets. The bill has the same
+pieces at the same costs, and the rest of the homes beyond each piece share it equally. An excused
+home is left out of the bill's tables, and its statement says `Snow, a bill of $600.00: you are
+excused`. It may still pay the contractor, and gets that back.
+
+Names are matched as in payments. Naming a home twice, or one that wouldn't have shared the bill,
+moves no money. The sketch is refused if:
+
+- a named home isn't in the sketch;
+- `except` is followed by no home, or by anything but homes;
+- `except` and its homes aren't right after the amount;
+- every home beyond some of the work is excused, since nobody else drives over it. So Chen can't be
+  excused above, unless the plowing ends at 350.
 
 ## Settling up
 
@@ -176,9 +204,14 @@ Proved, for every sketch that's accepted:
 - A bill's pieces cover all of its work and nothing else, and no road is in it twice.
 - No piece has a driveway or a fork inside it.
 - Each piece's cost is less than a cent from its exact part of the bill, by length.
-- A piece is shared by exactly the homes that drive over it, and each of them drives over all of it.
-  So nobody goes free, or pays for road past their driveway or on a branch that they don't use.
+- A piece is shared by exactly the homes that drive over it and aren't excused from its bill, and each
+  of them drives over all of it. So nobody else goes free, and nobody pays for road past their
+  driveway or on a branch that they don't use.
 - The shares of a piece are within a cent of each other, and a household owes only its shares.
+- A bill excuses just the homes that were read after `except` in its own brackets, and they owe
+  nothing for it.
+- Changing who's excused from one bill changes nobody's share of another, if the sketch is still
+  accepted and the rest of it is read as before.
 - No marker on the traced road is less than the one before it.
 
 Proved, for every file of payments that's accepted:
@@ -200,7 +233,7 @@ Also proved, of single steps:
   the work. Finding those homes is only tested.
 - A bracket's stretch is cut only at driveways and forks.
 - The check for overlap refuses a bill's brackets only if they have some road in common. Dividing a
-  bill is refused only if it has a piece that no home lies beyond.
+  bill is refused only if it has a piece that no home lies beyond, apart from excused ones.
 - A payment that was read is refused if and only if it's from a home to itself, takes a repair above
   its bill, or makes the payments too large to add up.
 - The cells that are picked for a home's route are just those that were traced for its driveway and
@@ -213,23 +246,28 @@ Only tested:
 - Reading a bracket's words, the limit on a repair's name, which road a bracket means, which homes
   it's beside, refusing one beside two branches, and which brackets make one bill. So it's only
   tested that a repair is put on the right branch.
-- Who gets a leftover cent, and that the way a road is drawn never moves one.
+- Reading the homes after `except`, and finding them by their names.
+- Who gets a leftover cent, that the way a road is drawn never moves one, and that excusing a home
+  never moves one between pieces.
 - Reading a line of payments: its form, its names and amount, and that it's only ignored if it's
   blank or a note. Also which line a refusal names.
 - That a sound sketch or file of payments is accepted, and all that's printed.
 
 Besides examples, the tests:
 
-- Draw random roads in all eight directions, with up to three bills. They compare the summary and
-  every statement with a model, to the cent, and the shares with a second model that follows each
-  foot of the work. These roads have at most ten markers and one home at each, and every bracket is
-  beside the stretch where its work ends.
+- Draw random roads in all eight directions, with up to three bills that each excuse up to three
+  homes. They compare the summary and every statement with a model, to the cent, and the shares with
+  a second model that follows each foot of the work. These roads have at most ten markers and one
+  home at each, and every bracket is beside the stretch where its work ends.
+- Take `except` off a bill on those roads, and check that its pieces and their costs stay the same,
+  and so do the other bills.
 - Put a bracket at every place in one crowded sketch, and check that it's charged to the one branch
   that it could mean, or else is refused.
 - Put a bracket at every place along a road with homes of every kind beside it, and check who pays,
   or which home it's refused for.
 - Make one-character slips at every place in a sketch, and check that every home and amount is still
-  counted, or else the sketch is refused.
+  counted, or else the sketch is refused. After one in a bracket with `except`, its homes have to
+  stay excused.
 - Fill a bracket with up to four words, stretches and amounts in every order, and check that each
   stretch and amount is charged, or else the sketch is refused.
 - Add up to eight payments to those random roads, and compare what's printed or refused with a model.
@@ -237,7 +275,8 @@ Besides examples, the tests:
 - Make one-character slips in a file of payments, and check that every amount is still counted, or
   else the file is refused.
 - Send the report, one statement and the help to a full disk, and to a closed output.
-- Run a road of 1,000 homes through the built program, and settle up after 100,000 payments on one.
+- Run a road of 1,000 homes through the built program, excuse 500 of them from a bill, and settle up
+  after 100,000 payments.
 
 Overflow, indexes and what a function requires of its caller are checked at run time wherever the
 compiler hasn't ruled out a mistake.
