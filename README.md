@@ -193,14 +193,15 @@ with the home's share, the payments that it made or received, its balance, and i
 
 ## What's proved, and what's tested
 
-The proofs start from the road and the brackets as they were read from the drawing, and from each
-payment as it was read from its line. They stop at the amounts that are handed over for printing.
+The proofs cover the calculation. Reading your files and printing the answer are only tested, so each
+rule here is about the road, the brackets and the payments as the program read them. A *piece* is one
+of the parts that a repair is cut into, and the *list* is the payments that remain.
 
 Proved, for every sketch that's accepted:
 
 - The households' shares add up to each bill, to the cent. Their totals add up to all the bills.
-- As many brackets are read as were drawn. The stretch that's found for each is in a bill, and the
-  bills add up to the amounts that were read.
+- No bracket is dropped once it's found in the drawing. Its stretch is in a bill, and the bills add up
+  to the amounts in the brackets.
 - A bill's pieces cover all of its work and nothing else, and no road is in it twice.
 - No piece has a driveway or a fork inside it.
 - Each piece's cost is less than a cent from its exact part of the bill, by length.
@@ -208,50 +209,51 @@ Proved, for every sketch that's accepted:
   of them drives over all of it. So nobody else goes free, and nobody pays for road past their
   driveway or on a branch that they don't use.
 - The shares of a piece are within a cent of each other, and a household owes only its shares.
-- A bill excuses just the homes that were read after `except` in its own brackets, and they owe
-  nothing for it.
+- A bill excuses just the homes after `except` in its own brackets, and they owe nothing for it.
 - Changing who's excused from one bill changes nobody's share of another, if the sketch is still
-  accepted and the rest of it is read as before.
-- No marker on the traced road is less than the one before it.
+  accepted.
+- No marker is less than the one before it.
 
 Proved, for every file of payments that's accepted:
 
-- Every line could be read, and each payment is counted once, in the file's order. None changes
-  anyone's share, and no bill is overpaid.
+- No line that can't be read is skipped, and each payment is counted once, in the file's order. None
+  changes anyone's share, and no bill is overpaid.
 - Once the list is paid, every bill is paid in full, and each home is out exactly its share.
-- The list has the bills first, in their order, each paid by the first home with its largest share.
-  Then those who owe pay those who are owed, both in the order of the homes. No line is for $0.
+- The list starts with the unpaid bills, in their order. Each goes to the home with the largest share
+  of it, or the first of those that tie. Then those who owe pay those who are owed, both in the order
+  of the homes. No line is for $0.
 - Any one line of the list is accepted as the next payment. It then leaves the list, and the other
-  lines stay as they were. That a printed line reads back as the same payment is only tested.
+  lines stay as they were.
 
-Also proved, of single steps:
+Proved of one step alone, and not of the whole command:
 
-- A traced marker goes on the road with the distance that was read for it. The road takes it if and
-  only if it's no less than the one before it.
-- Given a bracket's road and the homes that were found beside it, the check of those homes refuses
-  it if and only if one is on another branch, or has its driveway there and doesn't drive over all of
-  the work. Finding those homes is only tested.
+- A marker is added to the road at its own distance, and is refused just when that's less than the
+  one before it.
+- A bracket is refused for being beside a home in just two cases: the home is on another branch, or
+  the bracket is beside its driveway and the home doesn't drive over all of the work.
 - A bracket's stretch is cut only at driveways and forks.
-- The check for overlap refuses a bill's brackets only if they have some road in common. Dividing a
-  bill is refused only if it has a piece that no home lies beyond, apart from excused ones.
-- A payment that was read is refused if and only if it's from a home to itself, takes a repair above
-  its bill, or makes the payments too large to add up.
-- The cells that are picked for a home's route are just those that were traced for its driveway and
-  for the road on its way out. Drawing them is only tested.
+- A bill's brackets are refused for overlapping only if they have some road in common.
+- A bill is refused for having nobody to charge only if it has a piece with no home beyond it, apart
+  from excused ones.
+- A well-formed payment, with names from the sketch, is refused in just three cases: it's from a home
+  to itself, takes a repair above its bill, or makes the payments too large to add up.
+- The route that's picked for a home is its driveway and its way out, and nothing else.
 
 Only tested:
 
-- Reading and tracing the drawing, including that no home or marker is left out, and that a sketch
-  that can't be read in just one way is refused.
-- Reading a bracket's words, the limit on a repair's name, which road a bracket means, which homes
-  it's beside, refusing one beside two branches, and which brackets make one bill. So it's only
-  tested that a repair is put on the right branch.
-- Reading the homes after `except`, and finding them by their names.
+- Reading the drawing: that every home, marker and bracket in it is found, that its lines are followed
+  correctly, and that a sketch that can't be read in just one way is refused.
+- That a repair is put on the right branch: which road and homes a bracket is beside, and refusing one
+  that's beside two branches.
+- Reading a bracket: its name and the limit on that, its distances, its amount and the homes after
+  `except`. Also which brackets make one bill.
+- Reading a line of payments: its form, its names and amount, and that it's only ignored if it's
+  blank or a note. Also which line a refusal names, and that a line of the list reads back as the same
+  payment.
 - Who gets a leftover cent, that the way a road is drawn never moves one, and that excusing a home
   never moves one between pieces.
-- Reading a line of payments: its form, its names and amount, and that it's only ignored if it's
-  blank or a note. Also which line a refusal names.
-- That a sound sketch or file of payments is accepted, and all that's printed.
+- That a sound sketch or file of payments is accepted.
+- All that's printed, including the highlighted route.
 
 Besides examples, the tests:
 
