@@ -1097,3 +1097,58 @@ test "except is refused in a repair's name, or with no amount before it" with sc
       + `a repair's name can't hold "except ("`,
   )
 }
+
+// Checks that a sketch is refused with a message that points at the first bracket in it.
+fn expect_first_bracket_refused(sketch: [Str], message: Str) {
+  row = sketch.find_where(line => line.has('[')) else panic("the sketch has a bracket")
+  column = sketch[row].find_or_end('[') + 1
+  stderr = """
+    road-costs: line {row + 1}, column {column}: {message}
+      {sketch[row]}
+      {"^".pad_start(column)}
+
+    """
+  with_tool(() => {
+    expect run_command("-", input: sketch.join("\n")) == CommandResult { exit_code: 1, stderr }
+  })
+}
+
+const two_branches =
+  "this bracket is beside two branches; move it away from the one that it isn't for"
+
+test "a bracket between two branches is refused, whatever their distances there" with scenarios {
+  expect_first_bracket_refused(
+    [
+      `ENTRANCE--500----------------------------------------900...(Diaz)`,
+      `           |     [Culvert 700-800 $500]`,
+      `           +-----------------------------600---------900...(Chen)`,
+    ],
+    two_branches,
+  )
+}
+
+test "so is one that's beside another branch's marker, far short of the work" with scenarios {
+  expect_first_bracket_refused(
+    [
+      `ENTRANCE--500----------------------------------------900...(Diaz)`,
+      `           |  [Culvert 700-800 $500]`,
+      `           +--550`,
+      `               |`,
+      `              600-----900...(Chen)`,
+    ],
+    two_branches,
+  )
+}
+
+test "so is one that would lead a bracket stacked with it to another branch" with scenarios {
+  expect_first_bracket_refused(
+    [
+      `ENTRANCE--200---------------------------600..(Diaz)`,
+      `           | [Gravel 650-700 $100]`,
+      `           |   [Culvert 300-400 $500]`,
+      `           |`,
+      `          700..(Chen)`,
+    ],
+    two_branches,
+  )
+}
