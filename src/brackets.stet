@@ -3,7 +3,7 @@
 import unicode
 import ./numbers { Distance, Usd, distance_text, read_distance, read_money }
 import ./pieces { Stretch }
-import ./road { Home, Point, Road, way_out_goes_on, way_out_splits }
+import ./road { Point, Road, way_out_goes_on, way_out_splits }
 import ./sketch { Label, Position, Problem, Sketch, problem }
 import ./trace { Layout }
 
@@ -192,37 +192,42 @@ fn check_not_on_other_branch(
   }
 }
 
-spec fn drives_over_all(road: Road, home: Home, work: Stretch) -> Bool {
+// Whether someone who drives from `start` to the entrance crosses all of the work.
+spec fn drives_over_all(road: Road, start: Size, work: Stretch) -> Bool {
   every point: Point {
-    if work.covers(point, road) { road.way_out_crosses(home.marker, point) }
+    if work.covers(point, road) { road.way_out_crosses(start, point) }
   }
 }
 
-proof fn driven_up_to_parting(road: Road, home: Home, work: Stretch) {
-  require work.is_on(road) and home.marker < road.markers.size
-  claim drives_over_all(road, home, work)
-    == (work.to <= road.distance(road.parting(home.marker, work.toward)))
+// Whether a marker is on the way in to the work, along it, or beyond all of it.
+spec fn is_in_line_with(road: Road, marker: Size, work: Stretch) -> Bool {
+  road.way_out_passes(work.toward, marker) or drives_over_all(road, marker, work)
+}
 
-  parting = road.parting(home.marker, work.toward)
+proof fn driven_up_to_parting(road: Road, start: Size, work: Stretch) {
+  require work.is_on(road) and start < road.markers.size
+  claim drives_over_all(road, start, work)
+    == (work.to <= road.distance(road.parting(start, work.toward)))
+
+  parting = road.parting(start, work.toward)
   way_out_splits(road, work.toward, parting)
-  way_out_splits(road, home.marker, parting)
+  way_out_splits(road, start, parting)
   if road.distance(parting) < work.to {
     missed = road.point_at(work.toward, max(work.from, road.distance(parting)))
-    prove work.covers(missed, road) and not road.way_out_crosses(home.marker, missed)
+    prove work.covers(missed, road) and not road.way_out_crosses(start, missed)
   }
 }
 
-// Whether the home's way out parts from the work's road at a fork before the far end of the work.
-fn is_on_other_branch(road: Road, home: Home, work: Stretch) -> Bool {
-  require work.is_on(road) and home.marker < road.markers.size
-  claim result
-    == not (drives_over_all(road, home, work) or road.way_out_passes(work.toward, home.marker))
-  claim drives_over_all(road, home, work) == (not result and work.to <= road.distance(home.marker))
+// Whether the marker's way out parts from the work's road at a fork before the far end of the work.
+fn is_on_other_branch(road: Road, marker: Size, work: Stretch) -> Bool {
+  require work.is_on(road) and marker < road.markers.size
+  claim result == not is_in_line_with(road, marker, work)
+  claim drives_over_all(road, marker, work) == (not result and work.to <= road.distance(marker))
 
-  parting = road.parting(home.marker, work.toward)
-  proof driven_up_to_parting(road, home, work)
-  proof way_out_goes_on(road, home.marker, parting)
-  parting != home.marker and road.distance(parting) < work.to
+  parting = road.parting(marker, work.toward)
+  proof driven_up_to_parting(road, marker, work)
+  proof way_out_goes_on(road, marker, parting)
+  parting != marker and road.distance(parting) < work.to
 }
 
 // A bracket beside a home on another branch could mean that branch. A driveway leaves the road as a
@@ -231,11 +236,11 @@ fn is_on_other_branch(road: Road, home: Home, work: Stretch) -> Bool {
 fn check_clear_of_homes(road: Road, driveways: [Size], names: [Size], work: Stretch, at: Position) {
   require work.is_on(road)
   claim succeeds
-    == (driveways.all(home => drives_over_all(road, road.homes[home], work))
-      and not names.any(home => is_on_other_branch(road, road.homes[home], work)))
+    == (driveways.all(home => drives_over_all(road, road.homes[home].marker, work))
+      and not names.any(home => is_on_other_branch(road, road.homes[home].marker, work)))
 
   on_other_branch =
-    (driveways + names).filter(home => is_on_other_branch(road, road.homes[home], work))
+    (driveways + names).filter(home => is_on_other_branch(road, road.homes[home].marker, work))
   run_past = driveways.filter(home => road.distance(road.homes[home].marker) < work.to)
   if (on_other_branch + run_past).first() is some(home) {
     fail problem(
@@ -244,6 +249,35 @@ fn check_clear_of_homes(road: Road, driveways: [Size], names: [Size], work: Stre
         + "which isn't shared road; move it away",
     )
   }
+}
+
+// What's drawn beside a bracket. A line is named by the marker that it leads up to, and a driveway
+// or a name by its home.
+data Beside { lines: List<Size>, markers: List<Size>, driveways: List<Size>, names: List<Size> }
+
+// Finds the road that a bracket means.
+fn locate(road: Road, beside: Beside, wording: Wording, at: Position) -> Stretch {
+  claim if succeeds {
+    result.is_on(road) and result.from == wording.from and result.to == wording.to
+  }
+
+  // A bracket beside another branch's line, marker or home is never charged to anyone.
+  claim if succeeds {
+    every marker in beside.lines + beside.markers { is_in_line_with(road, marker, result) }
+  }
+
+  claim if succeeds {
+    every home in beside.driveways + beside.names {
+      is_in_line_with(road, road.homes[home].marker, result)
+    }
+  }
+
+  branch = pick_branch(road, beside.lines, wording, at)
+  toward = marker_past(road, branch, wording.to, at)
+  check_not_on_other_branch(road, beside.markers, toward, wording, at)
+  work = Stretch { from: wording.from, to: wording.to, toward }
+  check_clear_of_homes(road, beside.driveways, beside.names, work, at)
+  work
 }
 
 // Returns the sketch's brackets in reading order.
@@ -282,15 +316,14 @@ pub fn read_brackets(sketch: Sketch, layout: Layout) -> List<Bracket> {
         else fail problem(label.at, "the sketch has no home called ({name})")
     )
     alongside = cells_alongside(sketch, label)
-    stretches = alongside.filter_map(at => leads_to.get(at))
-    markers = alongside.filter_map(at => marker_at.get(at))
-    driveways = alongside.filter_map(at => driveway_of.get(at))
-    names = alongside.filter_map(at => name_of.get(at))
-    branch = pick_branch(layout.road, stretches, wording, label.at)
-    toward = marker_past(layout.road, branch, wording.to, label.at)
-    check_not_on_other_branch(layout.road, markers, toward, wording, label.at)
-    stretch = Stretch { from: wording.from, to: wording.to, toward }
-    check_clear_of_homes(layout.road, driveways, names, stretch, label.at)
+    beside = Beside {
+      lines: alongside.filter_map(at => leads_to.get(at)),
+      markers: alongside.filter_map(at => marker_at.get(at)),
+      driveways: alongside.filter_map(at => driveway_of.get(at)),
+      names: alongside.filter_map(at => name_of.get(at)),
+    }
+
+    stretch = locate(layout.road, beside, wording, label.at)
     brackets.push(Bracket {
       at: label.at,
       name: wording.name,

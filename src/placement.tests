@@ -23,25 +23,16 @@ const key = [
   `                       22222222RRR      111111111CCC`,
 ]
 
-// `from` and `to` give the road that a part could stand for. A marker has road on both sides, and a
-// home stands for its branch whatever the distances.
+// A line of the key, with the home that its branch leads to and the distances that it runs between.
 data Part { letter: u8, home: Text, from: Int, to: Int }
 
 const parts: List<Part> = [
   Part { letter: 'a', home: "Diaz", from: 200, to: 400 },
-  Part { letter: 'A', home: "Diaz", from: 200, to: 500 },
   Part { letter: 'b', home: "Diaz", from: 400, to: 500 },
-  Part { letter: 'B', home: "Diaz", from: 400, to: 600 },
   Part { letter: 'c', home: "Diaz", from: 500, to: 600 },
-  Part { letter: 'C', home: "Diaz", from: 500, to: 600 },
-  Part { letter: '1', home: "Diaz", from: 200, to: 600 },
   Part { letter: 'p', home: "Chen", from: 200, to: 300 },
-  Part { letter: 'P', home: "Chen", from: 200, to: 450 },
   Part { letter: 'q', home: "Chen", from: 300, to: 450 },
-  Part { letter: 'Q', home: "Chen", from: 300, to: 600 },
   Part { letter: 'r', home: "Chen", from: 450, to: 600 },
-  Part { letter: 'R', home: "Chen", from: 450, to: 600 },
-  Part { letter: '2', home: "Chen", from: 200, to: 600 },
 ]
 
 const page_width = 96
@@ -89,17 +80,56 @@ fn payers(rows: [Text]) -> List<Text> {
   names
 }
 
-test "wherever a bracket is, it's charged only if it's beside one branch that has its distances" {
+// Who should pay for work past the fork. Its bracket has to be beside a line that has some of its
+// distances, and beside nothing at all of the other branch.
+fn payer(beside: Str, from: Int, to: Int) -> Text? {
+  line =
+    try parts.first_where(part => beside.has(part.letter) and part.from < to and from < part.to)
+  other_branch = if line.home == "Diaz" { "pqrPQR2" } else { "abcABC1" }
+  if other_branch.bytes.any(letter => beside.has(letter)) { none } else { line.home }
+}
+
+test "wherever a bracket is, it's charged only if it's beside one branch, which has its distances" {
   from = each(200, 300, 400, 450, 500)
   to = each(300, 350, 450, 500, 600)
   if from >= to { return }
 
   for Placement { row, column, rows, beside } in placements(sketch, key, "[R {from}-{to} $6]") {
-    meant = parts.filter(part => beside.has(part.letter) and part.from < to and from < part.to)
-    line = meant.first_where(part => part.letter is 'a'..='z')
-    var expected = List<Text>()
-    if line is some(part) and meant.all(it => it.home == part.home) { expected.push(part.home) }
+    expected: List<Text> = if payer(beside, from, to) is some(home) { [home] } else { [] }
     expect "at {row},{column}: {payers(rows)}" == "at {row},{column}: {expected}"
+  }
+}
+
+test "wherever two brackets are stacked, they're charged only if each is beside one branch" {
+  (upper_from, lower_from) = (each(250, 350, 550), each(250, 350, 550))
+  shift = each(-9, 0, 2)
+  upper = "[R {upper_from}-{upper_from + 10} $6]"
+  lower = "[S {lower_from}-{lower_from + 10} $6]"
+
+  // The second row is repeated, to make room for a stack between the branches.
+  (drawing, drawing_key) = (sketch[..2] + sketch[1..], key[..2] + key[1..])
+  letters = page(drawing_key)
+  lower_places = placements(drawing, drawing_key, lower)
+  for above in placements(drawing, drawing_key, upper) {
+    below = lower_places.first_where(
+      it => (it.row, it.column) == (above.row + 1, above.column + shift)
+    ) else continue
+    var rows = copy above.rows
+    rows[below.row] = below.rows[below.row]
+
+    // Where they overlap, each is also beside what's on the far side of the other.
+    start = max(above.column, below.column)
+    end = min(above.column + upper.size, below.column + lower.size)
+    beyond = letters[above.row - 1][start..end] + letters[below.row + 1][start..end]
+
+    var expected = List<Text>()
+    if payer(above.beside + beyond, upper_from, upper_from + 10) is some(first)
+        and payer(below.beside + beyond, lower_from, lower_from + 10) is some(second) {
+      expected = Set.of([first, second]).keys().sorted()
+    }
+
+    place = "at {above.row},{above.column}"
+    expect "{place}: {payers(rows)}" == "{place}: {expected}"
   }
 }
 
@@ -164,13 +194,17 @@ test "a bracket by the road is refused just for another branch's home, or a driv
   if from >= to { return }
 
   for Placement { row, column, rows, beside } in placements(lane, lane_key, "[R {from}-{to} $6]") {
-    // The test above checks which road a bracket means. Here it has to be plainly the main one.
+    // The tests above check which road a bracket means. Here it has to be plainly the main one.
     is_past_fork = to > lane_fork
     is_by_work = lane_lines.any(((letter, start, end)) => {
       beside.has(letter) and start < to and from < end and (end > lane_fork) == is_past_fork
     })
 
-    if not is_by_work or (is_past_fork and beside.has('x')) { continue }
+    if not is_by_work { continue }
+    if is_past_fork and beside.has('x') {
+      expect "at {row},{column}: {payers(rows)}" == "at {row},{column}: []"
+      continue
+    }
 
     missing_some = neighbors.filter(home => home.joins < to)
     on_other_branch = missing_some.filter(home => {
