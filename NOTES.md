@@ -16,8 +16,8 @@
 7. The route that's highlighted on my statement is my own way out, and nothing else.
 8. Every stretch and amount that I write in a bracket, like `0-100` and `$200`, is charged, or the
    sketch is refused.
-9. A bracket beside a home on another branch, or beside that home's driveway, is never charged to
-   anyone.
+9. A bracket beside another branch's line, marker or home, or beside that home's driveway, is never
+   charged to anyone.
 10. Once the list of remaining payments is paid, every bill is paid in full, and each home is out
     exactly its share, to the cent.
 11. When I record any one line of the list as paid, it leaves the list and the other lines stay as
@@ -43,10 +43,10 @@
   A branch with no length is still another branch.
 - A home whose driveway is at the start of a repair doesn't share it. One at its end does.
 - A bracket means the road beside it that has some of its distances, and is refused if two branches
-  do. A marker counts for the road on both sides of it, unless it's on the way in to the work, as a
-  fork is. A bracket has to be beside a line, and not only a marker.
-- A bracket's road is found before the homes beside it are looked at. So one that's beside two
-  branches, or beside no road, is refused for that, even if it's also beside a home.
+  do. A bracket has to be beside a line, and not only a marker.
+- A bracket's road is found first, then other branches are looked for, and then homes. So one whose
+  distances don't fit the road beside it is refused for that, even if it's beside another branch too.
+  One that's beside two branches is refused for that, even if it's also beside a home.
 - If a bracket is too near several homes, the message names one on another branch, if there is one.
   It says "driveway of" even if the bracket is only beside the name.
 - A driveway may be drawn with solid lines, but the road can't be drawn with dots. Draw a shared

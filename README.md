@@ -80,11 +80,12 @@ written distances count.
 - **A line joins only what it points at.** So a `+` isn't joined to a marker that it touches, and two
   diagonals that cross between characters don't meet.
 - **Put a bracket right beside the road that it's about:** on the line above or below, or at most one
-  space to the side. Brackets can be stacked. The work may start and end between markers.
-- **Keep it away from other branches and their markers.** It's refused if it could mean either.
-- **Keep it away from any home on another branch,** both its driveway and its name, or it's refused,
-  whatever its distances. A home is on another branch if its way out parts from the work's road at a
-  fork before the far end of the work.
+  space to the side. Brackets can be stacked, and each is then also beside what's straight above or
+  below it, past the others. The work may start and end between markers.
+- **Keep it away from any other branch:** its lines, its markers, and its homes' driveways and names.
+  Otherwise it's refused, whatever its distances. Another branch is one that parts from the work's
+  road at a fork before the far end of the work, so a long bracket may reach past a fork where the
+  work has already ended.
 - **Keep it away from any driveway that the work runs past,** or it's refused, since it could mean
   the driveway. Two spaces to the side is enough. It may be beside the name of a home whose driveway
   is on the way in to the work, or along it.
@@ -229,6 +230,7 @@ Proved of one step alone, and not of the whole command:
 
 - A marker is added to the road at its own distance, and is refused just when that's less than the
   one before it.
+- A bracket is refused if any line, marker or home that was found beside it is on another branch.
 - A bracket is refused for being beside a home in just two cases: the home is on another branch, or
   the bracket is beside its driveway and the home doesn't drive over all of the work.
 - A bracket's stretch is cut only at driveways and forks.
@@ -243,8 +245,8 @@ Only tested:
 
 - Reading the drawing: that every home, marker and bracket in it is found, that its lines are followed
   correctly, and that a sketch that can't be read in just one way is refused.
-- That a repair is put on the right branch: which road and homes a bracket is beside, and refusing one
-  that's beside two branches.
+- That a repair is put on the right branch: which lines, markers and homes a bracket is beside, and
+  which of those lines it means.
 - Reading a bracket: its name and the limit on that, its distances, its amount and the homes after
   `except`. Also which brackets make one bill.
 - Reading a line of payments: its form, its names and amount, and that it's only ignored if it's
@@ -263,8 +265,8 @@ Besides examples, the tests:
   home at each, and every bracket is beside the stretch where its work ends.
 - Take `except` off a bill on those roads, and check that its pieces and their costs stay the same,
   and so do the other bills.
-- Put a bracket at every place in one crowded sketch, and check that it's charged to the one branch
-  that it could mean, or else is refused.
+- Put a bracket, and two that are stacked, at every place in one crowded sketch, and check that each
+  is charged to the one branch that it's beside, or else is refused.
 - Put a bracket at every place along a road with homes of every kind beside it, and check who pays,
   or which home it's refused for.
 - Make one-character slips at every place in a sketch, and check that every home and amount is still

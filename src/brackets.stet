@@ -174,24 +174,6 @@ fn marker_past(road: Road, start: Size, end: Distance, at: Position) -> Size {
   marker
 }
 
-// A marker is part of its branch, so a bracket beside one could mean the road on either side of it.
-// Those on the way in to `toward` raise no doubt, which lets a long bracket reach past a fork.
-fn check_not_on_other_branch(
-  road: Road,
-  alongside: [Size],
-  toward: Size,
-  wording: Wording,
-  at: Position,
-) {
-  for marker in alongside {
-    if road.parting(marker, toward) == marker { continue }
-    if wording.could_be_on(road, marker)
-        or road.markers[marker].onward.any(next => wording.could_be_on(road, next)) {
-      fail beside_two_branches(at)
-    }
-  }
-}
-
 // Whether someone who drives from `start` to the entrance crosses all of the work.
 spec fn drives_over_all(road: Road, start: Size, work: Stretch) -> Bool {
   every point: Point {
@@ -228,6 +210,15 @@ fn is_on_other_branch(road: Road, marker: Size, work: Stretch) -> Bool {
   proof driven_up_to_parting(road, marker, work)
   proof way_out_goes_on(road, marker, parting)
   parting != marker and road.distance(parting) < work.to
+}
+
+// A bracket beside another branch could mean that branch, whichever distances are written there.
+// One that parts where the work has ended raises no doubt, so a long bracket can reach past a fork.
+fn check_not_on_other_branch(road: Road, markers: [Size], work: Stretch, at: Position) {
+  require work.is_on(road)
+  claim succeeds == markers.all(marker => is_in_line_with(road, marker, work))
+
+  if markers.any(marker => is_on_other_branch(road, marker, work)) { fail beside_two_branches(at) }
 }
 
 // A bracket beside a home on another branch could mean that branch. A driveway leaves the road as a
@@ -274,8 +265,8 @@ fn locate(road: Road, beside: Beside, wording: Wording, at: Position) -> Stretch
 
   branch = pick_branch(road, beside.lines, wording, at)
   toward = marker_past(road, branch, wording.to, at)
-  check_not_on_other_branch(road, beside.markers, toward, wording, at)
   work = Stretch { from: wording.from, to: wording.to, toward }
+  check_not_on_other_branch(road, beside.lines + beside.markers, work, at)
   check_clear_of_homes(road, beside.driveways, beside.names, work, at)
   work
 }
