@@ -1152,3 +1152,10 @@ test "so is one that would lead a bracket stacked with it to another branch" wit
     two_branches,
   )
 }
+
+test "a payment in quotes is refused, and isn't taken for a note" with scenarios {
+  expect_refusal(
+    [`"May"`, `(Ames) paid $160 to (Diaz)`, `"(Diaz) paid $4,400.00 for [Gravel]"`],
+    "payments line 3: this payment is in quotes, like a note; take the quotes off",
+  )
+}
