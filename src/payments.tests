@@ -21,7 +21,8 @@ test "a payment is for a repair or to a neighbor, and two equal lines are two pa
 }
 
 test "spaces, blank lines, notes and what editors add are ignored" {
-  expect counted(each("", "\n \n", "\u{feff}", `"(Ames) paid $5 to (Cole)"`, `  ""  `)) == ""
+  expect counted(each("", "\n \n", "\u{feff}", `"Bounced: (Ames) paid $5 to (Cole)"`, `  ""  `))
+    == ""
   before = each("", "\u{feff}", "  ", "\"May\"\r\n\r\n")
   space = each(" ", "   ", "\t", "\u{a0}")
   after = each("", " \r\n", ` "check 7, for (Cole) $1"`, "  \"[\" \n\"June\"")
@@ -97,4 +98,31 @@ test "after any slip, every amount is counted, or the file is refused" {
     expect ledger.payments.size == 2
     expect ledger.payments.map(payment => some(payment.amount.to_int(:down))) == written
   }
+}
+
+test "a payment that would be counted is never ignored for being in quotes" {
+  start = each("", " ", "\u{feff}")
+  payer = each("(Ames)", "( aMES )", `(Mary Ann [paid] "Zoë")`)
+  space = each(" ", " \t", "\u{a0}", "\u{2003}")
+  ending =
+    each("$5 to (Cole)", "$1,000.50 to (Cole) ", `$5 for [3" rock (to)]`, `$5 for [Ditch] "a"`)
+  line = start + [payer, "paid", ending].join(space)
+  expect read_ledger(line, read_accounts(lane)).payments.size == 1
+
+  // A spreadsheet doubles any quotes that are inside.
+  quoted = "\"{line.replace("\"", each("\"", "\"\""))}\""
+  expect counted("\"May\"\n{each("", "  ")}{quoted}{each("", " \r\n")}").starts_with("line 2: ")
+}
+
+test "a note alone is refused just if it begins with a name in parentheses, paid and a $" {
+  words: List<Str> = ["", "(Fox)", "paid", "$", "x"]
+  chosen = [each(words), each(words), each(words), each(words)].filter(word => word != "")
+  note = "\"{chosen.join(each("", " "))}\""
+  if chosen is ["(Fox)", "paid", "$", ..] {
+    expect counted(note) == "line 1: this payment is in quotes, like a note; take the quotes off"
+  } else {
+    expect counted(note) == ""
+  }
+
+  expect counted("(Ames) paid $5 to (Cole) {note}") == "0 5.00 home(1)"
 }
