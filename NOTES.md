@@ -22,7 +22,8 @@
     exactly its share, to the cent.
 11. When I record any one line of the list as paid, it leaves the list and the other lines stay as
     they were.
-12. Every payment that I write is counted or refused, and none changes anyone's share.
+12. Every payment that I write is counted or refused, even if its line is in quotes, and none changes
+    anyone's share.
 13. My share of a bill that I'm excused from is nothing.
 14. Excusing a home from one bill changes nobody's share of another.
 
@@ -65,6 +66,9 @@
 - A refused sketch prints its first problem, and nothing on standard output.
 - A payment's parts need a space or a tab between them, and `paid`, `for` and `to` are in lower case.
   A line may have one note, at its end. A payment of $0 is counted.
+- A note alone is refused for beginning like a payment whether or not its name is in the sketch, but
+  only if its `paid` is in lower case. A payment in quotes that has more quotes inside is refused as
+  a line in another form.
 - Spaces around a name don't count in a payment or after `except`, as in the sketch. Extra spaces
   inside one count in a home's name, and not in a repair's.
 - A line of payments that isn't UTF-8 is refused. So is one that would have a home pay more than

@@ -164,6 +164,10 @@ A line is refused if it's in any other form, names a home or a repair that isn't
 from a home to itself, or takes a repair's payments above its bill. The message gives the first bad
 line, as in `payments line 3`.
 
+A spreadsheet puts quotes around a line that has a comma. So a note alone is refused if it begins
+with a name in parentheses, `paid` and a `$`, ignoring spaces, as `"(Diaz) paid $4,400.00 for
+[Gravel]"` does. Take the quotes off. `"Bounced: (Diaz) paid $5 to (Ames)"` is just a note.
+
 A home's balance is its share of all repairs, less all that it paid, plus all that it received. The
 summary ends with the balances, and a list of the payments that remain:
 
@@ -250,8 +254,8 @@ Only tested:
 - Reading a bracket: its name and the limit on that, its distances, its amount and the homes after
   `except`. Also which brackets make one bill.
 - Reading a line of payments: its form, its names and amount, and that it's only ignored if it's
-  blank or a note. Also which line a refusal names, and that a line of the list reads back as the same
-  payment.
+  blank or a note, and not a payment in quotes. Also which line a refusal names, and that a line of
+  the list reads back as the same payment.
 - Who gets a leftover cent, that the way a road is drawn never moves one, and that excusing a home
   never moves one between pieces.
 - That a sound sketch or file of payments is accepted.
@@ -278,6 +282,7 @@ Besides examples, the tests:
 - Pay off the list in random orders, including after payments that are as large as can be added up.
 - Make one-character slips in a file of payments, and check that every amount is still counted, or
   else the file is refused.
+- Put quotes around payments of each form, and check that they're refused.
 - Send the report, one statement and the help to a full disk, and to a closed output.
 - Run a road of 1,000 homes through the built program, excuse 500 of them from a bill, and settle up
   after 100,000 payments.

@@ -10,7 +10,7 @@ pub data BadLine { number: Int, message: Text }
 
 data Mistake { message: Text }
 
-type Part = home(Text) | repair(Text) | note | word(Text)
+type Part = home(Text) | repair(Text) | note(Text) | word(Text)
 
 // The places of the homes and of the bills, by the keys of their names.
 data Names { homes: Map<Text, Size>, bills: Map<Text, Size> }
@@ -34,9 +34,18 @@ fn first_part(text: Str) -> (Part, Str)? {
     return (:repair(unicode.words(name).join(" ")), try after)
   }
 
-  if text.strip_prefix("\"") is some(rest) { return (:note, try rest.cut('"').1) }
+  if text.strip_prefix("\"") is some(rest) {
+    (note, after) = rest.cut('"')
+    return (:note(note), try after)
+  }
+
   (word, after) = unicode.split_prefix_where(text, char => not char.is_space())
   (:word(word), after)
+}
+
+fn begins_like_payment(note: Str) -> Bool {
+  unspaced = unicode.words(plain_text(note)).join("")
+  first_part(unspaced) is some((:home(_), rest)) and rest.starts_with("paid$")
 }
 
 // Returns the parts of a line, without any note at its end.
@@ -49,7 +58,12 @@ fn parts_of(line: Str) -> List<Part> {
     if not rest.is_empty() and rest.size == after.size { fail wrong_form() }
   }
 
-  if parts.last() is some(:note) { parts.truncate(parts.size - 1) }
+  // A spreadsheet puts quotes around a line that has a comma.
+  if parts is [:note(note)] and begins_like_payment(note) {
+    fail Mistake { message: "this payment is in quotes, like a note; take the quotes off" }
+  }
+
+  if parts.last() is some(:note(_)) { parts.truncate(parts.size - 1) }
   parts
 }
 
