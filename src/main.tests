@@ -1159,3 +1159,12 @@ test "a payment in quotes is refused, and isn't taken for a note" with scenarios
     "payments line 3: this payment is in quotes, like a note; take the quotes off",
   )
 }
+
+test "except is refused before the distances, however it's written" with scenarios {
+  words = each("Except (Ames)", "except Ames", "except(Ames)", "(except Ames)", "(Except Ames)")
+  expect_bad_bracket(
+    "[Snow {words} 0-500 $600]",
+    "except and its homes go right after the bill's amount, as in [Snow 0-500 $600 except (Ames)]; "
+      + `a repair's name can't hold the word "except"`,
+  )
+}
