@@ -212,10 +212,17 @@ test "homes after an amount are refused without a plain except" {
   expect on_fork(beside: "[A 300-400 $5 {ending}]").starts_with("write a repair like this")
 }
 
-test "a name may hold except, if no space and parenthesis follow" {
-  name = each("except", "All except ditch (north)", "A except(Diaz)", "A Except (Diaz)")
-  expect on_fork(beside: "[{name} 300-400 $5{each("", " except (Diaz)")}]")
-    == "{name} 300-400 toward 420"
+test "a name may hold except just if a letter touches it, and no space and parenthesis follow" {
+  letters: List<Str> = ["a", "é", "田"]
+  others: List<Str> = ["", " A ", "7", "_", "(", "-", "—", " (north)"]
+  (before, after) = (each(letters + others), each(letters + others))
+  name = before + each("except", "EXCEPT") + after
+  answer = on_fork(beside: "[{name} 300-400 $5{each("", " except (Diaz)")}]")
+  if (letters.has(before) or letters.has(after)) and not name.contains("except (") {
+    expect answer == "{name.trim()} 300-400 toward 420"
+  } else {
+    expect answer.starts_with("except and its homes go right after the bill's amount")
+  }
 }
 
 test "an excused home has to be in the sketch" {

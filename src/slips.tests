@@ -76,3 +76,23 @@ test "after any slip in a bracket, its homes are still excused, or the sketch is
     expect accounts.total.units == cents_written(text)
   }
 }
+
+test "wherever except is in a bracket, the home after it is excused, or the sketch is refused" {
+  word = each("except", "Except", "EXCEPT", "exCept")
+  home = each(" (Ames)", "(Ames)", " Ames", ": Ames", "-Ames", "\u{2003}(Ames)", " for (Ames)")
+  (before, after) = each(("", ""), ("(", ")"), ("all ", ","), ("\"", "\""), ("2", ""))
+  var parts: List<Text> = ["Snow", "0-500", "$600"]
+  parts.insert(each(0..=3), before + word + home + after)
+  bracket = "[{parts.join(each(" ", ", ", "/"))}]"
+  road = """
+    ENTRANCE------------------------------------------100------500..(Diaz)
+                                                       :
+                                                     (Ames)
+    """
+  accounts = read_accounts("{bracket}\n{road}") catch _ {
+    expect bracket != "[Snow 0-500 $600 except (Ames)]"
+    return
+  }
+
+  expect owed(accounts) == ["Ames 0.00", "Diaz 600.00"]
+}
