@@ -26,6 +26,8 @@
     anyone's share.
 13. My share of a bill that I'm excused from is nothing.
 14. Excusing a home from one bill changes nobody's share of another.
+15. If I write the word `except` in a bracket, the homes after it are excused, or the sketch is
+    refused.
 
 ## Other rules
 - A bill is rounded twice: into pieces, and then among each piece's homes. So every line of a
@@ -57,7 +59,7 @@
 - Amounts are in dollars, with two decimal places or none, and can't be negative. Distances have up
   to three decimal places. A comma only separates thousands.
 - `except` is in lower case, with a space on each side. So `Except (` and `except(` are refused after
-  an amount, and are just part of a repair's name before the distances.
+  an amount. A repair's name can't hold `except (`, even if a letter comes just before it.
 - What's in parentheses after `except` is a home's name, even if it looks like a stretch or an amount,
   or holds a square bracket.
 - An excused home still counts in where a bracket may be drawn, where a bill is cut, and which piece

@@ -95,11 +95,12 @@ written distances count.
 - **If the work goes past a fork,** put its bracket beside the branch where it ends.
 - **If one bill covers several branches,** give each a bracket with the same name, and write the
   amount in just one. Start the extra brackets at their forks, so that no road is counted twice.
-- **A repair's name can't hold a `$`, `except (`, or a digit, a hyphen and a digit in a row.** The name
-  is all that comes before the distances that end the bracket, or that come just before its amount.
-  So `[Potholes 0-100, 300-500 $900]` is refused, and so is the name `Snow 2025-26`, but
-  `Snow 2025/26`, `Route 9` and `3/4-inch re-gravel` are fine. Homes' names and notes have no such
-  limit.
+- **A repair's name can't hold a `$`, or a digit, a hyphen and a digit in a row.** The name is all
+  that comes before the distances that end the bracket, or that come just before its amount. So
+  `[Potholes 0-100, 300-500 $900]` is refused, and so is the name `Snow 2025-26`, but `Snow 2025/26`,
+  `Route 9` and `3/4-inch re-gravel` are fine.
+- **Nor can it hold the word `except`, in any case.** It's a word if no letter touches it, so
+  `Exceptional washout` is fine. Homes' names and notes have neither limit.
 - **Only a stretch written like `0-100` and an amount written like `$200` are recognized.** So
   `0 to 100`, `0 - 100` or `200 dollars` in a name is just part of the name, and isn't charged.
 - **If one bill covers separate stretches of one road,** each needs its own bracket with the same
@@ -251,7 +252,7 @@ Only tested:
   correctly, and that a sketch that can't be read in just one way is refused.
 - That a repair is put on the right branch: which lines, markers and homes a bracket is beside, and
   which of those lines it means.
-- Reading a bracket: its name and the limit on that, its distances, its amount and the homes after
+- Reading a bracket: its name and the limits on that, its distances, its amount and the homes after
   `except`. Also which brackets make one bill.
 - Reading a line of payments: its form, its names and amount, and that it's only ignored if it's
   blank or a note, and not a payment in quotes. Also which line a refusal names, and that a line of
@@ -276,6 +277,8 @@ Besides examples, the tests:
 - Make one-character slips at every place in a sketch, and check that every home and amount is still
   counted, or else the sketch is refused. After one in a bracket with `except`, its homes have to
   stay excused.
+- Put `except` and a home at every place in a bracket, in many spellings, and check that the home is
+  excused, or else the sketch is refused.
 - Fill a bracket with up to four words, stretches and amounts in every order, and check that each
   stretch and amount is charged, or else the sketch is refused.
 - Add up to eight payments to those random roads, and compare what's printed or refused with a model.

@@ -22,6 +22,20 @@ fn may_hide_stretch_or_amount(name: Str) -> Bool {
   false
 }
 
+fn has_word_except(name: Str) -> Bool {
+  unicode
+    .split_where(name, char => not unicode.is_letter(char))
+    .any(word => unicode.equals_no_case(word, "except"))
+}
+
+fn misplaced_except(at: Position) -> Problem {
+  problem(
+    at,
+    "except and its homes go right after the bill's amount, as in [Snow 0-500 $600 except (Ames)]; "
+      + "a repair's name can't hold the word \"except\"",
+  )
+}
+
 fn skip_spaces(text: Str) -> Str { unicode.split_prefix_where(text, char => char.is_space()).1 }
 
 fn cut_word(text: Str) -> (Str, Str) {
@@ -58,13 +72,7 @@ fn cut_excused(text: Str, at: Position) -> (Str, List<Text>) {
 fn read_wording(text: Str, at: Position) -> Wording {
   (repair, excused) = cut_excused(text, at)
   var words = unicode.words(repair), amount: Usd? = none
-  if words.join(" ").contains("except (") {
-    fail problem(
-      at,
-      "except and its homes go right after the bill's amount, as in [Snow 0-500 $600 except (Ames)]; "
-        + "a repair's name can't hold \"except (\"",
-    )
-  }
+  if words.join(" ").contains("except (") { fail misplaced_except(at) }
 
   if words.last() is some(last) and last.starts_with("$") {
     amount = read_money(last)
@@ -91,6 +99,7 @@ fn read_wording(text: Str, at: Position) -> Wording {
     fail problem(at, "a repair runs from a smaller distance to a larger one")
   }
 
+  if has_word_except(name) { fail misplaced_except(at) }
   Wording { name, from, to, amount, excused }
 }
 

@@ -1094,7 +1094,7 @@ test "except is refused in a repair's name, or with no amount before it" with sc
   expect_bad_bracket(
     each("[Snow except (Ames) 0-500 $600]", "[Snow 0-500 except (Ames)]"),
     "except and its homes go right after the bill's amount, as in [Snow 0-500 $600 except (Ames)]; "
-      + `a repair's name can't hold "except ("`,
+      + `a repair's name can't hold the word "except"`,
   )
 }
 
