@@ -1168,3 +1168,16 @@ test "except is refused before the distances, however it's written" with scenari
       + `a repair's name can't hold the word "except"`,
   )
 }
+
+test "a space in a bracket's first distance is refused" with scenarios {
+  expect_first_bracket_refused(
+    [
+      "[Culvert {each("1, 050", "1 050", "1, 150")}-1,200 $900]",
+      `ENTRANCE---1,000-------1,200..(Brook)`,
+      `             :`,
+      `           (Ames)`,
+    ],
+    "look for a space in this bracket's first distance; a repair's name can't end in a digit and "
+      + "a comma, and its first distance can't start with 0 and another digit",
+  )
+}
