@@ -63,6 +63,45 @@ test "bills that are too large to add up are refused" {
     == "line 6, column 19: with this one, the bills are too large to add up"
 }
 
+test "a space is suspected just after a digit and a comma, or before a 0 and another digit" {
+  (name, ends_in_digit_and_comma) = each(
+    ("A 1,", true),
+    ("9,", true),
+    ("A1,050,", true),
+    ("A", false),
+    ("A 1", false),
+    ("A,", false),
+    (",", false),
+    ("A 1 ,", false),
+    ("A 1.", false),
+    ("A 1, B", false),
+  )
+  from = each("0", "0.05", "10", "100", "00", "05", "050.5")
+  answer = owed("", "[{name} {from}-{each("400", "0400")} $5{each("", " except (Diaz)")}]")
+  if ends_in_digit_and_comma or from is "00" | "05" | "050.5" {
+    expect answer.starts_with("line 6, column 19: look for a space")
+  } else {
+    expect answer.starts_with("{name} [")
+  }
+}
+
+test "a bracket that's refused for anything else keeps that message, even with such a space" {
+  (rest, message) = each(
+    ("0-100, 300-400 $5", "a repair's name can't hold a $"),
+    ("1, 400-300 $5", "a repair runs from a smaller distance"),
+    ("1, 050-400 $5 except (Fox)", "the sketch has no home called (Fox)"),
+    ("1, 050-200 $5", "this bracket says 50-200"),
+    ("1 050-401 $5", "this repair runs to 401"),
+    ("1 050-400", "A 1 needs an amount"),
+    ("1, 050-400 $5 except (Chen)", "no home's way out crosses 300-400"),
+  )
+  expect owed("", "[A {rest}]").starts_with("line 6, column 19: {message}")
+}
+
+test "a marker may start with 0 and another digit" {
+  expect totals(["[A 0-50 $5]", "ENTRANCE---------050..(Ames)"]) == "Ames 5.00"
+}
+
 type Part = nothing | word | stretch | amount
 
 // Tries every order of up to four parts. No two of the stretches touch, so each is one piece.

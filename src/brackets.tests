@@ -159,7 +159,7 @@ test "a home on another branch is named before one whose driveway the work runs 
 }
 
 test "a stretch or an amount that's written another way is just part of the name" {
-  name = "Potholes {each("0 to 100,", "0 - 100", "200 dollars")}"
+  name = "Potholes {each("0 to 100 and", "0 - 100", "200 dollars")}"
   expect on_fork(beside: "[{name} 300-400 $5]") == "{name} 300-400 toward 420"
 }
 

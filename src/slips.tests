@@ -1,5 +1,6 @@
 // Makes every one-character slip in a sketch. None may quietly drop a home or a bill.
 import ./accounts { Accounts, read_accounts }
+import ./numbers { distance_text }
 
 const sketch = """
   (Gate)    (Ames)             [Snow 0-900 $90]
@@ -95,4 +96,23 @@ test "wherever except is in a bracket, the home after it is excused, or the sket
   }
 
   expect owed(accounts) == ["Ames 0.00", "Diaz 600.00"]
+}
+
+test "a space in a distance's thousands never moves the work, wherever the sketch can tell" {
+  (thousands, separator) = (each("1", "20"), each(",", ", ", ",\u{a0} ", " ,", " "))
+  fraction = each("", ".5")
+  road = "ENTRANCE----------1,000----------30,000..(Diaz)"
+  for rest in 0..1000 by 7 {
+    // README.md gives this limit: [Culvert 1 150-1,200 $900] is a repair called "Culvert 1".
+    if separator == " " and rest >= 100 { continue }
+
+    written = "{thousands}{separator}{rest.zero_pad(3)}{fraction}"
+    accounts = read_accounts("[Culvert {written}-25,000 $900]\n{road}") catch _ {
+      expect separator != ","
+      continue
+    }
+
+    start = distance_text(accounts.bills[0].repair.stretches[0].from)
+    expect start == "{thousands},{rest.zero_pad(3)}{fraction}"
+  }
 }
