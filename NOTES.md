@@ -41,7 +41,9 @@
 - The summary lists a bill's pieces by where they start. Those that start at one distance are in the
   order that they were traced in the drawing.
 - Names of homes and repairs are compared whatever their case. Two homes can't have the same name.
-- In the limit on a repair's name, a digit is 0 to 9 and a hyphen is `-`, as they are in distances.
+- In the limits on a repair's name, a digit is 0 to 9 and a hyphen is `-`, as they are in distances.
+- A bracket is only refused for a space in its first distance if nothing else is wrong with the sketch.
+  Its second distance may start with 0 and another digit, and so may a marker.
 - A marker may repeat the distance before it, which makes room to draw more driveways at one spot.
   A branch with no length is still another branch.
 - A home whose driveway is at the start of a repair doesn't share it. One at its end does.

@@ -101,6 +101,9 @@ written distances count.
   `Route 9` and `3/4-inch re-gravel` are fine.
 - **Nor can it hold the word `except`, in any case.** It's a word if no letter touches it, so
   `Exceptional washout` is fine. Homes' names and notes have neither limit.
+- **Put no space in a distance.** A bracket is refused if its name ends in a digit and a comma, as in
+  `[Culvert 1, 150-1,200 $900]`, or if its first distance starts with 0 and another digit, as in
+  `[Culvert 1 050-1,100 $900]`.
 - **Only a stretch written like `0-100` and an amount written like `$200` are recognized.** So
   `0 to 100`, `0 - 100` or `200 dollars` in a name is just part of the name, and isn't charged.
 - **If one bill covers separate stretches of one road,** each needs its own bracket with the same
@@ -279,6 +282,8 @@ Besides examples, the tests:
   stay excused.
 - Put `except` and a home at every place in a bracket, in many spellings, and check that the home is
   excused, or else the sketch is refused.
+- Put a space in the thousands of a bracket's first distance, and check that the work starts where it
+  was meant to, or else the sketch is refused. That leaves out the likes of `1 150`.
 - Fill a bracket with up to four words, stretches and amounts in every order, and check that each
   stretch and amount is charged, or else the sketch is refused.
 - Add up to eight payments to those random roads, and compare what's printed or refused with a model.

@@ -8,9 +8,23 @@ import ./sketch { Label, Position, Problem, Sketch, problem }
 import ./trace { Layout }
 
 // `excused` has the homes that follow `except`, by their places in the order of the homes.
-pub data Bracket { at: Position, name: Text, amount: Usd?, stretch: Stretch, excused: List<Size> }
+pub data Bracket {
+  at: Position,
+  name: Text,
+  amount: Usd?,
+  stretch: Stretch,
+  excused: List<Size>,
+  has_split_distance: Bool,
+}
 
-data Wording { name: Text, from: Distance, to: Distance, amount: Usd?, excused: List<Text> = [] }
+data Wording {
+  name: Text,
+  from: Distance,
+  to: Distance,
+  amount: Usd?,
+  excused: List<Text> = [],
+  has_split_distance: Bool = false,
+}
 
 // Only the end of a bracket is charged, so a stretch or an amount in its name would be left out.
 fn may_hide_stretch_or_amount(name: Str) -> Bool {
@@ -20,6 +34,12 @@ fn may_hide_stretch_or_amount(name: Str) -> Bool {
   }
 
   false
+}
+
+// Whether a space seems to have left the start of the first distance in the name, as in
+// "Culvert 1, 150" or "Culvert 1 050".
+fn is_split_distance(name: Str, distance: Str) -> Bool {
+  name.bytes is [.., '0'..='9', ','] or distance.bytes is ['0', '0'..='9', ..]
 }
 
 fn has_word_except(name: Str) -> Bool {
@@ -100,7 +120,7 @@ fn read_wording(text: Str, at: Position) -> Wording {
   }
 
   if has_word_except(name) { fail misplaced_except(at) }
-  Wording { name, from, to, amount, excused }
+  Wording { name, from, to, amount, excused, has_split_distance: is_split_distance(name, near) }
 }
 
 fn is_bracket(sketch: Sketch, at: Position) -> Bool {
@@ -330,8 +350,19 @@ pub fn read_brackets(sketch: Sketch, layout: Layout) -> List<Bracket> {
       amount: wording.amount,
       stretch,
       excused,
+      has_split_distance: wording.has_split_distance,
     })
   }
 
   brackets
+}
+
+pub fn check_no_split_distance(brackets: [Bracket]) {
+  if brackets.first_where(bracket => bracket.has_split_distance) is some(bracket) {
+    fail problem(
+      bracket.at,
+      "look for a space in this bracket's first distance; a repair's name can't end in a digit and "
+        + "a comma, and its first distance can't start with 0 and another digit",
+    )
+  }
 }
