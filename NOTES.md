@@ -1,9 +1,7 @@
 # Notes
 
 ## Open questions
-- Who pays for a piece when every home beyond it is excused? The ticket on `except` has the other
-  homes make up an excused home's part, but here that would break rule 2 or 3, and dropping the piece
-  would break rule 1. So the sketch is refused, as for any work that no home drives over.
+None.
 
 ## Rules that must always hold
 1. Our shares add up to each bill, to the cent.

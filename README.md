@@ -119,6 +119,13 @@ ENTRANCE--------200--------------------------------------------500...(Ames)
 The calculation stops if a marker decreases away from the entrance, the road has a loop or a gap, a
 home isn't joined to it, a bracket's road is uncertain, or no home lies beyond some of the work.
 
+The sketch can't settle these slips, so they give no warning:
+
+- `[Culvert 1 150-1,200 $900]` is a repair called "Culvert 1" that starts at 150.
+- `(Ames)....2` is a driveway to 2, so write 0.2 with its 0.
+- A branch's work that's measured from its fork is charged to the main road, if the bracket is beside
+  both. With a fork at 500, `[Chen spur 0-200 $600]` there is charged as the main road's first 200.
+
 ## Excusing a home
 
 A bracket may end, after its amount, with `except` and one or more homes, with spaces between. Here

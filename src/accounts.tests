@@ -174,3 +174,24 @@ test "any home can be excused, and is matched as in payments" {
     `                                               (Ames)`,
   ]) == "Ames 50.00, {drawn} 0.00"
 }
+
+test "the slips that a sketch can't settle are read as README.md says" {
+  expect totals([
+    `[Culvert 1 150-1,200 $900]`,
+    `ENTRANCE---1,000-------1,200..(Brook)`,
+    `             :`,
+    `           (Ames)`,
+  ]) == "Ames 364.29, Brook 535.71"
+  expect totals([
+    `    ENTRANCE`,
+    `          | [Gravel 0-0.5 $1,000]`,
+    `(Ames)....2`,
+    `          |`,
+    `(Brook)...5`,
+  ]) == "Ames 500.00, Brook 500.00"
+  expect totals([
+    `ENTRANCE------------------------500----900..(Diaz)`,
+    `         [Chen spur 0-200 $600] |`,
+    `                               700..(Chen)`,
+  ]) == "Chen 300.00, Diaz 300.00"
+}
