@@ -1286,3 +1286,193 @@ test "what only looks like one of those slips is still accepted" with scenarios 
     expect run_command("road.txt --payments paid.txt") == CommandResult { stdout }
   })
 }
+
+test "a marker that decreases is refused on a branch with no home" with scenarios {
+  input = """
+    [Gravel 0-500 $600]
+    ENTRANCE------200-----------500...(Brook)
+                   |
+                  150
+
+    """
+  stderr = """
+    road-costs: line 4, column 15: marker 150 comes after 200, but distances can't decrease away from the entrance
+                    150
+                    ^
+
+    """
+  with_tool(() => {
+    expect run_command("-", input: input) == CommandResult { exit_code: 1, stderr }
+  })
+}
+
+test "a later bracket's missing amount is reported before a space in a distance" with scenarios {
+  line = "[Culvert 1, 150-200 $900]   [Ditch 200-500]"
+  stderr = """
+    road-costs: line 1, column 29: Ditch needs an amount, such as $1,200.00
+      {line}
+      {"^".pad_start(29)}
+
+    """
+  with_tool(() => {
+    expect run_command("-", input: above_lane(line)) == CommandResult { exit_code: 1, stderr }
+  })
+}
+
+test "a misplaced except and its homes are reported before backward distances" with scenarios {
+  expect_bad_bracket(
+    "[Snow except (Ames) 500-0 $600]",
+    "except and its homes go right after the bill's amount, as in [Snow 0-500 $600 except (Ames)]; "
+      + `a repair's name can't hold the word "except"`,
+  )
+}
+
+test "backward distances are reported before the word except in a name" with scenarios {
+  expect_bad_bracket(
+    "[Snow Except Ames 500-0 $600]",
+    "a repair runs from a smaller distance to a larger one",
+  )
+}
+
+test "a refused payment is reported before an unknown name after --home" with scenarios {
+  with_tool(() => {
+    write_file("paid.txt", "(Ames) paid $120 to (Brook)\n(Brook) paid $5.5 for [Gravel]\n")
+    expect run_command(
+      "- --home Chen --payments paid.txt",
+      input: above_lane("[Gravel 0-500 $600]"),
+    )
+      == CommandResult {
+        exit_code: 1,
+        stderr: "road-costs: payments line 2: can't read $5.5 as an amount, such as $1,200 or $85.50\n",
+      }
+  })
+}
+
+test "a sketch may have a byte-order mark, CR LF, and a road that runs west" with scenarios {
+  rows = [
+    `                  [Oil 0-0.1 $1.01]`,
+    `(Zoë)...0.1---0.1--------------------ENTRANCE...(Gate)`,
+    `        /      :`,
+    `       /     (Bo)`,
+    `     0.3...(Lot [7])`,
+  ]
+  stdout = """
+    Statement for Lot [7]
+    =====================
+    Your driveway meets the road at 0.3. Your way out is drawn with #.
+
+                      [Oil 0-0.1 $1.01]
+    (Zoë)...0.1###0.1####################ENTRANCE...(Gate)
+            #      :
+           #     (Bo)
+         0.3###*Lot [7]*
+
+    Oil, a bill of $1.01: you pay $0.33
+      From   To  Length   Cost  Homes  Your share
+         0  0.1     0.1  $1.01      3       $0.33
+
+    You owe $0.33 in all.
+
+    """
+  with_tool(() => {
+    expect run_command(`- --home "LOT [7]"`, input: "\u{feff}{rows.join("\r\n")}\r\n")
+      == CommandResult { stdout }
+  })
+}
+
+test "without --payments, the last of two names after --home is used" with scenarios {
+  sketch = """
+    [Snow 0-300 $100 except (lot [7])]
+    ENTRANCE------100------200------300...(Cole)
+                   :        :        :
+                 (Ames) (Lot [7])  (Diaz)
+
+    """
+  stdout = """
+    Statement for Diaz
+    ==================
+    Your driveway meets the road at 300. Your way out is drawn with #.
+
+    [Snow 0-300 $100 except (lot [7])]
+    ENTRANCE######100######200######300...(Cole)
+                   :        :        #
+                 (Ames) (Lot [7])  *Diaz*
+
+    Snow, a bill of $100.00: you pay $44.44
+      From   To  Length    Cost  Homes  Your share
+         0  100     100  $33.34      3      $11.11
+       100  200     100  $33.33      2      $16.66
+       200  300     100  $33.33      2      $16.67
+
+    You owe $44.44 in all.
+
+    """
+  with_tool(() => {
+    expect run_command("- --home Ames --home Diaz", input: sketch) == CommandResult { stdout }
+  })
+}
+
+test "payments are counted when there are no repairs, even one of $0" with scenarios {
+  sketch = """
+    ENTRANCE---200---500...(Brook)
+                :
+              (Ames)
+
+    """
+  payments = """
+    (Ames) paid $25 to (Brook) "toward next year"
+    (Brook) paid $0 to (Ames)
+
+    """
+  stdout = """
+    All repairs: $0.00
+    ==================
+      Home    Owes
+      Ames   $0.00
+      Brook  $0.00
+
+    Settling up
+    ===========
+      Home   Share    Paid  Received  Balance
+      Ames   $0.00  $25.00     $0.00  -$25.00
+      Brook  $0.00   $0.00    $25.00   $25.00
+
+      (Brook) pays $25.00 to (Ames)
+
+
+    Statement for Ames
+    ==================
+    Your driveway meets the road at 200. Your way out is drawn with #.
+
+    ENTRANCE###200---500...(Brook)
+                #
+              *Ames*
+
+    Your share is $0.00 in all.
+      (Ames) paid $25.00 to (Brook)
+      (Brook) paid $0.00 to (Ames)
+    You are owed $25.00.
+      (Brook) pays $25.00 to (Ames)
+
+
+    Statement for Brook
+    ===================
+    Your driveway meets the road at 500. Your way out is drawn with #.
+
+    ENTRANCE###200###500###*Brook*
+                :
+              (Ames)
+
+    Your share is $0.00 in all.
+      (Ames) paid $25.00 to (Brook)
+      (Brook) paid $0.00 to (Ames)
+    You still owe $25.00.
+      (Brook) pays $25.00 to (Ames)
+
+    """
+  with_tool(() => {
+    write_file("road.txt", sketch)
+    write_file("paid.txt", payments)
+    expect run_command("road.txt --payments paid.txt") == CommandResult { stdout }
+  })
+}
