@@ -1,10 +1,11 @@
 // Reads a bracket such as [Gravel 100-450 $1,200.00], and finds the road that it means. Its written
 // distances say where the work starts and ends, and its place in the drawing only picks the branch.
-import unicode
+import ./mistakes { Mistake, mistake }
+import ./names { NameIndex, home_called }
 import ./numbers { Distance, Usd, distance_text }
 import ./pieces { Stretch }
 import ./road { Point, Road, way_out_goes_on, way_out_splits }
-import ./sketch { Label, Position, Problem, Sketch, problem }
+import ./sketch { Label, Position, Sketch, problem }
 import ./trace { Layout }
 import ./wording { Wording, read_wording }
 
@@ -49,34 +50,31 @@ fn could_be_on(wording: Wording, road: Road, marker: Size) -> Bool {
   road.distance(road.previous(marker)) < wording.to and wording.from < road.distance(marker)
 }
 
-fn beside_two_branches(at: Position) -> Problem {
-  problem(at, "this bracket is beside two branches; move it away from the one that it isn't for")
+fn beside_two_branches() -> Mistake {
+  mistake("this bracket is beside two branches; move it away from the one that it isn't for")
 }
 
 // Picks the farthest of the stretches alongside that the work is on. Each is named by the marker
 // that it leads up to.
-fn pick_branch(road: Road, alongside: [Size], wording: Wording, at: Position) -> Size {
+fn pick_branch(road: Road, alongside: [Size], wording: Wording) -> Size {
   [first, ..] = alongside
-    else fail problem(at, "put this bracket right beside the road, between two distance markers")
+    else fail mistake("put this bracket right beside the road, between two distance markers")
 
   worked_on = alongside.filter(marker => could_be_on(wording, road, marker))
   farthest = worked_on.max() else {
     drawn = span_text(road.distance(road.previous(first)), road.distance(first))
-    fail problem(
-      at,
-      "this bracket says {span_text(wording.from, wording.to)}, but it's beside {drawn}",
-    )
+    fail mistake("this bracket says {span_text(wording.from, wording.to)}, but it's beside {drawn}")
   }
 
   if worked_on.any(marker => road.parting(marker, farthest) != marker) {
-    fail beside_two_branches(at)
+    fail beside_two_branches()
   }
 
   farthest
 }
 
 // Goes outward from `start` to the first marker that's at or past the end of the work.
-fn marker_past(road: Road, start: Size, end: Distance, at: Position) -> Size {
+fn marker_past(road: Road, start: Size, end: Distance) -> Size {
   claim if succeeds { result < road.markers.size and end <= road.distance(result) }
 
   var marker = start
@@ -84,14 +82,9 @@ fn marker_past(road: Road, start: Size, end: Distance, at: Position) -> Size {
     here = distance_text(road.distance(marker))
     marker = match road.markers[marker].onward {
       [next] => next
-      [] => fail problem(
-        at,
-        "this repair runs to {distance_text(end)}, but its branch ends at {here}",
-      )
-      else => fail problem(
-        at,
-        "the road forks at {here}; move this bracket beside the far end of the work",
-      )
+      [] => fail mistake("this repair runs to {distance_text(end)}, but its branch ends at {here}")
+      else =>
+        fail mistake("the road forks at {here}; move this bracket beside the far end of the work")
     }
   }
 
@@ -138,17 +131,17 @@ fn is_on_other_branch(road: Road, marker: Size, work: Stretch) -> Bool {
 
 // A bracket beside another branch could mean that branch, whichever distances are written there.
 // One that parts where the work has ended raises no doubt, so a long bracket can reach past a fork.
-fn check_not_on_other_branch(road: Road, markers: [Size], work: Stretch, at: Position) {
+fn check_not_on_other_branch(road: Road, markers: [Size], work: Stretch) {
   require work.is_on(road)
   claim succeeds == markers.all(marker => is_in_line_with(road, marker, work))
 
-  if markers.any(marker => is_on_other_branch(road, marker, work)) { fail beside_two_branches(at) }
+  if markers.any(marker => is_on_other_branch(road, marker, work)) { fail beside_two_branches() }
 }
 
 // A bracket beside a home on another branch could mean that branch. A driveway leaves the road as a
 // branch does, so work that runs past its marker could be on it. Work that ends by then can't be,
 // which lets a long bracket reach past the end of its road.
-fn check_clear_of_homes(road: Road, driveways: [Size], names: [Size], work: Stretch, at: Position) {
+fn check_clear_of_homes(road: Road, driveways: [Size], names: [Size], work: Stretch) {
   require work.is_on(road)
   claim succeeds
     == (driveways.all(home => drives_over_all(road, road.homes[home].marker, work))
@@ -158,10 +151,9 @@ fn check_clear_of_homes(road: Road, driveways: [Size], names: [Size], work: Stre
     (driveways + names).filter(home => is_on_other_branch(road, road.homes[home].marker, work))
   run_past = driveways.filter(home => road.distance(road.homes[home].marker) < work.to)
   if (on_other_branch + run_past).first() is some(home) {
-    fail problem(
-      at,
+    fail mistake(
       "this bracket is beside the driveway of ({road.homes[home].name}), "
-        + "which isn't shared road; move it away",
+        + "which isn't shared road; move it away"
     )
   }
 }
@@ -171,7 +163,7 @@ fn check_clear_of_homes(road: Road, driveways: [Size], names: [Size], work: Stre
 data Beside { lines: List<Size>, markers: List<Size>, driveways: List<Size>, names: List<Size> }
 
 // Finds the road that a bracket means.
-fn locate(road: Road, beside: Beside, wording: Wording, at: Position) -> Stretch {
+fn locate(road: Road, beside: Beside, wording: Wording) -> Stretch {
   claim if succeeds {
     result.is_on(road) and result.from == wording.from and result.to == wording.to
   }
@@ -187,12 +179,28 @@ fn locate(road: Road, beside: Beside, wording: Wording, at: Position) -> Stretch
     }
   }
 
-  branch = pick_branch(road, beside.lines, wording, at)
-  toward = marker_past(road, branch, wording.to, at)
+  branch = pick_branch(road, beside.lines, wording)
+  toward = marker_past(road, branch, wording.to)
   work = Stretch { from: wording.from, to: wording.to, toward }
-  check_not_on_other_branch(road, beside.lines + beside.markers, work, at)
-  check_clear_of_homes(road, beside.driveways, beside.names, work, at)
+  check_not_on_other_branch(road, beside.lines + beside.markers, work)
+  check_clear_of_homes(road, beside.driveways, beside.names, work)
   work
+}
+
+fn read_bracket(text: Str, at: Position, beside: Beside, road: Road, homes: NameIndex) -> Bracket {
+  claim if succeeds { result.stretch.is_on(road) }
+
+  wording = read_wording(text)
+  excused = wording.excused.map(name => home_called(name, homes))
+  stretch = locate(road, beside, wording)
+  Bracket {
+    at,
+    name: wording.name,
+    amount: wording.amount,
+    stretch,
+    excused,
+    has_split_distance: wording.has_split_distance,
+  }
 }
 
 // Returns the sketch's brackets in reading order.
@@ -221,15 +229,10 @@ pub fn read_brackets(sketch: Sketch, layout: Layout) -> List<Bracket> {
     for at in sketch.labels[driveway.end].positions() { name_of[at] = home }
   }
 
-  home_called = layout.road.homes_by_name()
+  homes = layout.road.homes_by_name()
   var brackets = List<Bracket>()
   for label in sketch.labels {
     :bracket(text) = label.meaning else continue
-    wording = read_wording(text, label.at)
-    excused = wording.excused.map(
-      name => home_called.get(unicode.name_key(name))
-        else fail problem(label.at, "the sketch has no home called ({name})")
-    )
     alongside = cells_alongside(sketch, label)
     beside = Beside {
       lines: alongside.filter_map(at => leads_to.get(at)),
@@ -238,15 +241,11 @@ pub fn read_brackets(sketch: Sketch, layout: Layout) -> List<Bracket> {
       names: alongside.filter_map(at => name_of.get(at)),
     }
 
-    stretch = locate(layout.road, beside, wording, label.at)
-    brackets.push(Bracket {
-      at: label.at,
-      name: wording.name,
-      amount: wording.amount,
-      stretch,
-      excused,
-      has_split_distance: wording.has_split_distance,
-    })
+    bracket = read_bracket(text, label.at, beside, layout.road, homes) catch Mistake { message } {
+      fail problem(label.at, message)
+    }
+
+    brackets.push(bracket)
   }
 
   brackets

@@ -4,7 +4,6 @@
 // can't be read, and 3 if output was lost.
 import cli
 import io
-import unicode
 import ./accounts { Accounts, read_accounts }
 import ./payments { read_ledger }
 import ./settlement { Settlement, settle }
@@ -92,7 +91,7 @@ fn main() -> u8 {
   var only_home: Size? = none
   if options.home is some(name) {
     homes = accounts.layout.road.homes
-    only_home = homes.find_where(home => unicode.name_key(home.name) == unicode.name_key(name))
+    only_home = accounts.layout.road.homes_by_name().find(name)
     if only_home is none {
       return stop(2, "no home is called {name}; there's {homes.map(home => home.name).join(", ")}")
     }

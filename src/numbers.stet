@@ -1,4 +1,5 @@
 // Money and distances, as neighbors write them.
+import ./mistakes { mistake }
 
 pub type Usd = Decimal(2)
 
@@ -28,11 +29,14 @@ fn without_commas(text: Str) -> Text? {
 // Reads a distance such as "1,200" or "0.25".
 pub fn read_distance(text: Str) -> Distance? { Distance.read(try without_commas(text)) }
 
-// Reads an amount such as "$1,200" or "$85.50".
-pub fn read_money(text: Str) -> Usd? {
+fn read_money(text: Str) -> Usd? {
   number = try text.strip_prefix("$")
   if number.cut('.') is (_, some(cents)) and cents.size != 2 { return none }
   Usd.read(try without_commas(number))
+}
+
+pub fn read_amount(text: Str) -> Usd {
+  read_money(text) else fail mistake("can't read {text} as an amount, such as $1,200 or $85.50")
 }
 
 pub fn distance_text(distance: Distance) -> Text {

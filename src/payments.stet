@@ -1,32 +1,31 @@
 // Reads a file of payments, with lines such as: (Ames) paid $160 to (Diaz) "check 1042"
 import unicode
 import ./accounts { Accounts }
-import ./ledger { Ledger, Payment, Refusal }
-import ./numbers { money_text, read_money }
+import ./ledger { Ledger, Payee, Payment, Refusal }
+import ./mistakes { Mistake, mistake }
+import ./names { NameIndex, cut_home_name, home_called, repair_called }
+import ./numbers { money_text, read_amount }
 import ./sketch { plain_text }
 
 // Why a file of payments is refused. Its lines count from 1.
 pub data BadLine { number: Int, message: Text }
 
-data Mistake { message: Text }
-
 type Part = home(Text) | repair(Text) | note(Text) | word(Text)
 
-// The places of the homes and of the bills, by the keys of their names.
-data Names { homes: Map<Text, Size>, bills: Map<Text, Size> }
+data Names { homes: NameIndex, repairs: NameIndex }
 
 fn wrong_form() -> Mistake {
-  Mistake {
-    message: "write one payment to a line, like (Ames) paid $160 to (Diaz) "
-      + "or (Diaz) paid $4,400.00 for [Gravel] \"a note\"",
-  }
+  mistake(
+    "write one payment to a line, like (Ames) paid $160 to (Diaz) "
+      + "or (Diaz) paid $4,400.00 for [Gravel] \"a note\""
+  )
 }
 
 // Returns the part that `text` starts with, and what follows it.
 fn first_part(text: Str) -> (Part, Str)? {
-  if text.strip_prefix("(") is some(rest) {
-    (name, after) = rest.cut(')')
-    return (:home(unicode.trim(name)), try after)
+  if text.starts_with("(") {
+    (name, after) = try cut_home_name(text)
+    return (:home(name), after)
   }
 
   if text.strip_prefix("[") is some(rest) {
@@ -45,7 +44,7 @@ fn first_part(text: Str) -> (Part, Str)? {
 
 fn begins_like_payment(note: Str) -> Bool {
   unspaced = unicode.words(plain_text(note)).join("")
-  first_part(unspaced) is some((:home(_), rest)) and rest.starts_with("paid$")
+  cut_home_name(unspaced) is some((_, rest)) and rest.starts_with("paid$")
 }
 
 // Returns the parts of a line, without any note at its end.
@@ -60,7 +59,7 @@ fn parts_of(line: Str) -> List<Part> {
 
   // A spreadsheet puts quotes around a line that has a comma.
   if parts is [:note(note)] and begins_like_payment(note) {
-    fail Mistake { message: "this payment is in quotes, like a note; take the quotes off" }
+    fail mistake("this payment is in quotes, like a note; take the quotes off")
   }
 
   if parts.last() is some(:note(_)) { parts.truncate(parts.size - 1) }
@@ -68,36 +67,26 @@ fn parts_of(line: Str) -> List<Part> {
 }
 
 fn Names.new(accounts: Accounts) -> Names {
-  var names = Names { homes: accounts.layout.road.homes_by_name(), bills: Map() }
-  for at, bill in accounts.bills { names.bills[unicode.name_key(bill.repair.name)] = at }
-  names
-}
-
-fn Names.home(self, name: Str) -> Size {
-  @homes.get(unicode.name_key(name))
-    else fail Mistake { message: "the sketch has no home called ({name})" }
-}
-
-fn Names.bill(self, name: Str) -> Size {
-  @bills.get(unicode.name_key(name))
-    else fail Mistake { message: "the sketch has no repair called [{name}]" }
+  repairs = NameIndex(accounts.bills.map(bill => bill.repair.name[..]))
+  Names { homes: accounts.layout.road.homes_by_name(), repairs }
 }
 
 // Returns none for a line that's blank, or is only a note.
 fn read_payment(line: [u8], names: Names) -> Payment? {
-  text = line.utf8() else fail Mistake { message: "save the payments as plain text, in UTF-8" }
+  text = line.utf8() else fail mistake("save the payments as plain text, in UTF-8")
   parts = parts_of(plain_text(text))
   if parts.is_empty() { return none }
 
   [:home(payer), :word("paid"), :word(dollars), :word(link), payee] = parts else fail wrong_form()
-  from = names.home(payer)
-  amount = read_money(dollars)
-    else fail Mistake { message: "can't read {dollars} as an amount, such as $1,200 or $85.50" }
-  match payee {
-    :repair(name) if link == "for" => Payment { from, amount, to: :bill(names.bill(name)) }
-    :home(name) if link == "to" => Payment { from, amount, to: :home(names.home(name)) }
+  from = home_called(payer, names.homes)
+  amount = read_amount(dollars)
+  to: Payee = match payee {
+    :repair(name) if link == "for" => :bill(repair_called(name, names.repairs))
+    :home(name) if link == "to" => :home(home_called(name, names.homes))
     else => fail wrong_form()
   }
+
+  Payment { from, amount, to }
 }
 
 fn refusal_text(refusal: Refusal, accounts: Accounts, ledger: Ledger) -> Text {

@@ -1,5 +1,5 @@
 // The road as a tree of distance markers, apart from how it's drawn.
-import unicode
+import ./names { NameIndex }
 import ./numbers { Distance }
 
 // Markers are numbered from the entrance outward. A marker's number also stands for the stretch of
@@ -86,12 +86,8 @@ pub fn Road.add_home(edit self, name: Str, marker: Size) {
   @homes.push(Home { name, marker })
 }
 
-// Returns each home's place in the order of the homes, by the key of its name.
-pub fn Road.homes_by_name(self) -> Map<Text, Size> {
-  var places = Map<Text, Size>()
-  for at, home in @homes { places[unicode.name_key(home.name)] = at }
-  places
-}
+// Finds each home's place in the order of the homes.
+pub fn Road.homes_by_name(self) -> NameIndex { NameIndex(@homes.map(home => home.name[..])) }
 
 pub spec fn Road.has_driveway_or_fork(self, marker: Int) -> Bool {
   @homes.any(home => home.marker == marker) or any a in 1..@markers.size {

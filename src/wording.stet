@@ -1,7 +1,8 @@
 // Reads the words in a bracket, such as: Snow 0-500 $600 except (Ames)
 import unicode
-import ./numbers { Distance, Usd, read_distance, read_money }
-import ./sketch { Position, Problem, problem }
+import ./mistakes { Mistake, mistake }
+import ./names { cut_home_name }
+import ./numbers { Distance, Usd, read_amount, read_distance }
 
 pub data Wording {
   name: Text,
@@ -34,11 +35,10 @@ fn has_word_except(name: Str) -> Bool {
     .any(word => unicode.equals_no_case(word, "except"))
 }
 
-fn misplaced_except(at: Position) -> Problem {
-  problem(
-    at,
+fn misplaced_except() -> Mistake {
+  mistake(
     "except and its homes go right after the bill's amount, as in [Snow 0-500 $600 except (Ames)]; "
-      + "a repair's name can't hold the word \"except\"",
+      + "a repair's name can't hold the word \"except\""
   )
 }
 
@@ -54,39 +54,37 @@ fn read_home_names(text: Str) -> List<Text>? {
   loop {
     home = skip_spaces(rest)
     if home.size == rest.size { return none }
-    (name, after) = (try home.strip_prefix("(")).cut(')')
-    names.push(unicode.trim(name))
-    rest = try after
+    (name, after) = try cut_home_name(home)
+    names.push(name)
+    rest = after
     if rest.is_empty() { return names }
   }
 }
 
 // Returns a bracket's text without any `except` that follows its amount, and the homes that it
 // names.
-fn cut_excused(text: Str, at: Position) -> (Str, List<Text>) {
+fn cut_excused(text: Str) -> (Str, List<Text>) {
   // A repair's name can't hold a $, but a home's can. So it's the first that starts the amount.
   amount_start = text.find('$') else return (text, [])
   (_, after_amount) = cut_word(text[amount_start..])
   ("except", homes) = cut_word(after_amount) else return (text, [])
-  names = read_home_names(homes) else fail problem(
-    at,
-    "write one or more homes after except, and nothing else: except (Ames) (Chen)",
+  names = read_home_names(homes) else fail mistake(
+    "write one or more homes after except, and nothing else: except (Ames) (Chen)"
   )
   (text[..text.size - after_amount.size], names)
 }
 
-pub fn read_wording(text: Str, at: Position) -> Wording {
-  (repair, excused) = cut_excused(text, at)
+pub fn read_wording(text: Str) -> Wording {
+  (repair, excused) = cut_excused(text)
   var words = unicode.words(repair), amount: Usd? = none
-  if words.join(" ").contains("except (") { fail misplaced_except(at) }
+  if words.join(" ").contains("except (") { fail misplaced_except() }
 
   if words.last() is some(last) and last.starts_with("$") {
-    amount = read_money(last)
-      else fail problem(at, "can't read {last} as an amount, such as $1,200 or $85.50")
+    amount = read_amount(last)
     words.truncate(words.size - 1)
   }
 
-  how_to_write = problem(at, "write a repair like this: [Gravel 100-450 $1,200.00]")
+  how_to_write = mistake("write a repair like this: [Gravel 100-450 $1,200.00]")
   (near, some(far)) = (words.pop() else "").cut('-') else fail how_to_write
   from = read_distance(near) else fail how_to_write
   to = read_distance(far) else fail how_to_write
@@ -94,17 +92,16 @@ pub fn read_wording(text: Str, at: Position) -> Wording {
 
   name = words.join(" ")
   if may_hide_stretch_or_amount(name) {
-    fail problem(
-      at,
+    fail mistake(
       "a repair's name can't hold a $, or a digit, a hyphen and a digit in a row; "
-        + "each stretch needs its own bracket with the same name, with the amount in just one",
+        + "each stretch needs its own bracket with the same name, with the amount in just one"
     )
   }
 
   if from >= to {
-    fail problem(at, "a repair runs from a smaller distance to a larger one")
+    fail mistake("a repair runs from a smaller distance to a larger one")
   }
 
-  if has_word_except(name) { fail misplaced_except(at) }
+  if has_word_except(name) { fail misplaced_except() }
   Wording { name, from, to, amount, excused, has_split_distance: is_split_distance(name, near) }
 }

@@ -1,10 +1,9 @@
 import ./brackets { on_fork }
 
 test "a bracket's wording" {
-  at = Position { row: 0, column: 0 }
-  expect read_wording("Route 9  gravel 0.5-1,200 $1,200.50", at)
+  expect read_wording("Route 9  gravel 0.5-1,200 $1,200.50")
     == Wording { name: "Route 9 gravel", from: 0.5, to: 1200, amount: 1200.50 }
-  expect read_wording("Gravel 1-2", at) == Wording { name: "Gravel", from: 1, to: 2, amount: none }
+  expect read_wording("Gravel 1-2") == Wording { name: "Gravel", from: 1, to: 2, amount: none }
 }
 
 test "wording that can't be read is refused" {
@@ -52,11 +51,10 @@ test "a name may hold except just if a letter touches it, and no space and paren
 }
 
 test "a bracket may end with except and its homes, whatever their names hold" {
-  at = Position { row: 0, column: 0 }
   name = each("Ames", "Mary  Ann", "Lot 1-2", "$5 except", "except", `"Zoë"`)
   space = each(" ", "   ", "\u{2003}")
   text = ["Snow (north)", "1-2", "$5", "except", "({name})", "( Chen )"].join(space)
-  expect read_wording(text, at)
+  expect read_wording(text)
     == Wording { name: "Snow (north)", from: 1, to: 2, amount: 5, excused: [name, "Chen"] }
 }
 
