@@ -1,7 +1,7 @@
 // Works out what everyone owes, from the text of a sketch.
 import unicode
 import ./bills { Bill, Repair, Unused, divide }
-import ./brackets { Bracket, check_no_split_distance, read_brackets }
+import ./brackets { Bracket, check_first_distances, read_brackets }
 import ./numbers { Usd, distance_text }
 import ./pieces { times_covered }
 import ./road { Point, Road }
@@ -244,7 +244,7 @@ pub fn read_accounts(text: Str) -> Accounts {
   brackets = read_brackets(sketch, layout)
   accounts = charge(sketch, layout, brackets)
 
-  // This comes last, so that a bracket with anything else wrong is refused for that.
-  check_no_split_distance(brackets)
+  // This comes last, so that a sketch with anything else wrong is refused for that.
+  check_first_distances(accounts.sketch)
   accounts
 }

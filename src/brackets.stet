@@ -7,17 +7,10 @@ import ./pieces { Stretch }
 import ./road { Point, Road, way_out_goes_on, way_out_splits }
 import ./sketch { Label, Position, Sketch, problem }
 import ./trace { Layout }
-import ./wording { Wording, read_wording }
+import ./wording { Wording, check_first_distance, read_wording }
 
 // `excused` has the homes that follow `except`, by their places in the order of the homes.
-pub data Bracket {
-  at: Position,
-  name: Text,
-  amount: Usd?,
-  stretch: Stretch,
-  excused: List<Size>,
-  has_split_distance: Bool,
-}
+pub data Bracket { at: Position, name: Text, amount: Usd?, stretch: Stretch, excused: List<Size> }
 
 fn is_bracket(sketch: Sketch, at: Position) -> Bool {
   sketch.cell(at) is :label(index) and sketch.labels[index].meaning is :bracket(_)
@@ -193,14 +186,7 @@ fn read_bracket(text: Str, at: Position, beside: Beside, road: Road, homes: Name
   wording = read_wording(text)
   excused = wording.excused.map(name => home_called(name, homes))
   stretch = locate(road, beside, wording)
-  Bracket {
-    at,
-    name: wording.name,
-    amount: wording.amount,
-    stretch,
-    excused,
-    has_split_distance: wording.has_split_distance,
-  }
+  Bracket { at, name: wording.name, amount: wording.amount, stretch, excused }
 }
 
 // Returns the sketch's brackets in reading order.
@@ -251,12 +237,9 @@ pub fn read_brackets(sketch: Sketch, layout: Layout) -> List<Bracket> {
   brackets
 }
 
-pub fn check_no_split_distance(brackets: [Bracket]) {
-  if brackets.first_where(bracket => bracket.has_split_distance) is some(bracket) {
-    fail problem(
-      bracket.at,
-      "look for a space in this bracket's first distance; a repair's name can't end in a digit and "
-        + "a comma, and its first distance can't start with 0 and another digit",
-    )
+pub fn check_first_distances(sketch: Sketch) {
+  for label in sketch.labels {
+    :bracket(text) = label.meaning else continue
+    check_first_distance(text) catch Mistake { message } { fail problem(label.at, message) }
   }
 }
