@@ -1,3 +1,4 @@
+import ./numbers { distance_text, span_text }
 import ./sketch { read_sketch }
 import ./trace { trace_road }
 

@@ -43,6 +43,10 @@ pub fn distance_text(distance: Distance) -> Text {
   distance.text().without_trailing_zeros().with_commas()
 }
 
+pub fn span_text(from: Distance, to: Distance) -> Text {
+  "{distance_text(from)}-{distance_text(to)}"
+}
+
 pub fn money_text(amount: Usd) -> Text {
   "{if amount < 0 { "-" } else { "" }}${amount.abs().text().with_commas()}"
 }
