@@ -3,6 +3,13 @@ import server/scenarios { CommandResult, run_command, start_command, write_file 
 
 const alder_lane: [u8] = embed "../examples/alder-lane.txt"
 const alder_lane_report: [u8] = embed "../examples/alder-lane.out"
+const reports = embed "command/reports/"
+
+// Reports that are too long to read inside a test are kept in files.
+fn report(file_name: Str) -> Text {
+  (_, bytes) = reports.first_where(it => it.0 == file_name) else panic("there's no such report")
+  bytes.utf8_lossy()
+}
 
 fn with_tool(scene: fn()) {
   scenarios.run(main, autostart: false, () => {
@@ -95,60 +102,9 @@ test "one bill covers two separate stretches, each in its own bracket" with scen
                   (Brook)
 
     """
-  stdout = """
-    Potholes: $900.00
-    =================
-      From   To  Length     Cost  Shared by
-         0  100     100  $300.00  Brook, Ames
-       300  500     200  $600.00  Ames
-
-      Home     Share
-      Brook  $150.00
-      Ames   $750.00
-
-    All repairs: $900.00
-    ====================
-      Home      Owes
-      Brook  $150.00
-      Ames   $750.00
-
-
-    Statement for Brook
-    ===================
-    Your driveway meets the road at 200. Your way out is drawn with #.
-
-    [Potholes 0-100]   [Potholes 300-500 $900]
-    ENTRANCE########200--------------------------------------------500...(Ames)
-                     #
-                  *Brook*
-
-    Potholes, a bill of $900.00: you pay $150.00
-      From   To  Length     Cost  Homes  Your share
-         0  100     100  $300.00      2     $150.00
-
-    You owe $150.00 in all.
-
-
-    Statement for Ames
-    ==================
-    Your driveway meets the road at 500. Your way out is drawn with #.
-
-    [Potholes 0-100]   [Potholes 300-500 $900]
-    ENTRANCE########200############################################500###*Ames*
-                     :
-                  (Brook)
-
-    Potholes, a bill of $900.00: you pay $750.00
-      From   To  Length     Cost  Homes  Your share
-         0  100     100  $300.00      2     $150.00
-       300  500     200  $600.00      1     $600.00
-
-    You owe $750.00 in all.
-
-    """
   with_tool(() => {
     write_file("lane.txt", sketch)
-    expect run_command("lane.txt") == CommandResult { stdout }
+    expect run_command("lane.txt") == CommandResult { stdout: report("separate-stretches.out") }
   })
 }
 
@@ -404,41 +360,10 @@ const short_lane = """
 
 test "with no payments, the first of the largest shares pays each bill" with scenarios {
   input = ""
-  additions = """
-    Settling up
-    ===========
-      Home    Share   Paid  Received  Balance
-      Ames  $133.34  $0.00     $0.00  $133.34
-      Cole  $433.34  $0.00     $0.00  $433.34
-      Diaz  $433.33  $0.00     $0.00  $433.33
-
-      (Ames) pays $100.01 for [Ditch]
-      (Cole) pays $900.00 for [Plowing]
-      (Ames) pays $33.33 to (Cole)
-      (Diaz) pays $433.33 to (Cole)
-
-
-    Your share is $133.34 in all.
-    You still owe $133.34.
-      (Ames) pays $100.01 for [Ditch]
-      (Ames) pays $33.33 to (Cole)
-
-
-    Your share is $433.34 in all.
-    You still owe $433.34.
-      (Cole) pays $900.00 for [Plowing]
-      (Ames) pays $33.33 to (Cole)
-      (Diaz) pays $433.33 to (Cole)
-
-
-    Your share is $433.33 in all.
-    You still owe $433.33.
-      (Diaz) pays $433.33 to (Cole)
-
-    """
   with_tool(() => {
     write_file("lane.txt", short_lane)
-    expect run_command("lane.txt --payments -", input: input) == report_with(additions)
+    expect run_command("lane.txt --payments -", input: input)
+      == report_with(report("nothing-paid.added"))
   })
 }
 
@@ -452,39 +377,10 @@ test "once all is paid, nothing is left to pay" with scenarios {
     (COLE) paid $433.34 to (Diaz) "check 7, for (Diaz) $1"
     (Ames) paid $33.33 to (Diaz)
     """
-  additions = """
-    Settling up
-    ===========
-      Home    Share     Paid  Received  Balance
-      Ames  $133.34  $133.34     $0.00    $0.00
-      Cole  $433.34  $433.34     $0.00    $0.00
-      Diaz  $433.33  $900.00   $466.67    $0.00
-
-      Nothing is left to pay.
-
-
-    Your share is $133.34 in all.
-      (Ames) paid $100.01 for [Ditch]
-      (Ames) paid $33.33 to (Diaz)
-    Your balance is $0.00.
-
-
-    Your share is $433.34 in all.
-      (Cole) paid $433.34 to (Diaz)
-    Your balance is $0.00.
-
-
-    Your share is $433.33 in all.
-      (Diaz) paid $450.00 for [Plowing]
-      (Diaz) paid $450.00 for [Plowing]
-      (Cole) paid $433.34 to (Diaz)
-      (Ames) paid $33.33 to (Diaz)
-    Your balance is $0.00.
-
-    """
   with_tool(() => {
     write_file("lane.txt", short_lane)
-    expect run_command("lane.txt --payments -", input: input) == report_with(additions)
+    expect run_command("lane.txt --payments -", input: input)
+      == report_with(report("all-paid.added"))
   })
 }
 
@@ -495,56 +391,9 @@ test "homes get back what they overpaid, or paid for others' repairs" with scena
     (Brook) paid $1,000 to (Chen)
 
     """
-  additions = """
-    Settling up
-    ===========
-      Home       Share       Paid   Received     Balance
-      Ames     $160.00  $1,250.00      $0.00  -$1,090.00
-      Brook    $760.00  $1,000.00      $0.00    -$240.00
-      Chen     $860.00  $4,400.00  $1,000.00  -$2,540.00
-      Evans  $2,110.00      $0.00      $0.00   $2,110.00
-      Diaz   $1,760.00      $0.00      $0.00   $1,760.00
-
-      (Evans) pays $1,090.00 to (Ames)
-      (Evans) pays $240.00 to (Brook)
-      (Evans) pays $780.00 to (Chen)
-      (Diaz) pays $1,760.00 to (Chen)
-
-
-    Your share is $160.00 in all.
-      (Ames) paid $1,250.00 for [Culvert]
-    You are owed $1,090.00.
-      (Evans) pays $1,090.00 to (Ames)
-
-
-    Your share is $760.00 in all.
-      (Brook) paid $1,000.00 to (Chen)
-    You are owed $240.00.
-      (Evans) pays $240.00 to (Brook)
-
-
-    Your share is $860.00 in all.
-      (Chen) paid $4,400.00 for [Gravel]
-      (Brook) paid $1,000.00 to (Chen)
-    You are owed $2,540.00.
-      (Evans) pays $780.00 to (Chen)
-      (Diaz) pays $1,760.00 to (Chen)
-
-
-    Your share is $2,110.00 in all.
-    You still owe $2,110.00.
-      (Evans) pays $1,090.00 to (Ames)
-      (Evans) pays $240.00 to (Brook)
-      (Evans) pays $780.00 to (Chen)
-
-
-    Your share is $1,760.00 in all.
-    You still owe $1,760.00.
-      (Diaz) pays $1,760.00 to (Chen)
-
-    """
   with_tool(() => {
-    expect run_command("lane.txt --payments -", input: input) == report_with(additions)
+    expect run_command("lane.txt --payments -", input: input)
+      == report_with(report("overpaid.added"))
   })
 }
 
@@ -651,108 +500,9 @@ test "a home is excused from the plowing, and still pays for gravel" with scenar
                  (Ames)        (Brook)
 
     """
-  stdout = """
-    Gravel: $1,000.00
-    =================
-      From   To  Length     Cost  Shared by
-         0  200     200  $400.00  Ames, Brook, Chen
-       200  350     150  $300.00  Brook, Chen
-       350  500     150  $300.00  Chen
-
-      Home     Share
-      Ames   $133.34
-      Brook  $283.33
-      Chen   $583.33
-
-    Snow: $600.00
-    =============
-      From   To  Length     Cost  Shared by
-         0  200     200  $240.00  Brook, Chen
-       200  350     150  $180.00  Brook, Chen
-       350  500     150  $180.00  Chen
-
-      Home     Share
-      Brook  $210.00
-      Chen   $390.00
-
-    All repairs: $1,600.00
-    ======================
-      Home      Owes
-      Ames   $133.34
-      Brook  $493.33
-      Chen   $973.33
-
-
-    Statement for Ames
-    ==================
-    Your driveway meets the road at 200. Your way out is drawn with #.
-
-    [Gravel 0-500 $1,000]
-    [Snow 0-500 $600 except (Ames)]
-    ENTRANCE######200------------350-----------500...(Chen)
-                   #              :
-                 *Ames*        (Brook)
-
-    Gravel, a bill of $1,000.00: you pay $133.34
-      From   To  Length     Cost  Homes  Your share
-         0  200     200  $400.00      3     $133.34
-
-    Snow, a bill of $600.00: you are excused
-
-    You owe $133.34 in all.
-
-
-    Statement for Brook
-    ===================
-    Your driveway meets the road at 350. Your way out is drawn with #.
-
-    [Gravel 0-500 $1,000]
-    [Snow 0-500 $600 except (Ames)]
-    ENTRANCE######200############350-----------500...(Chen)
-                   :              #
-                 (Ames)        *Brook*
-
-    Gravel, a bill of $1,000.00: you pay $283.33
-      From   To  Length     Cost  Homes  Your share
-         0  200     200  $400.00      3     $133.33
-       200  350     150  $300.00      2     $150.00
-
-    Snow, a bill of $600.00: you pay $210.00
-      From   To  Length     Cost  Homes  Your share
-         0  200     200  $240.00      2     $120.00
-       200  350     150  $180.00      2      $90.00
-
-    You owe $493.33 in all.
-
-
-    Statement for Chen
-    ==================
-    Your driveway meets the road at 500. Your way out is drawn with #.
-
-    [Gravel 0-500 $1,000]
-    [Snow 0-500 $600 except (Ames)]
-    ENTRANCE######200############350###########500###*Chen*
-                   :              :
-                 (Ames)        (Brook)
-
-    Gravel, a bill of $1,000.00: you pay $583.33
-      From   To  Length     Cost  Homes  Your share
-         0  200     200  $400.00      3     $133.33
-       200  350     150  $300.00      2     $150.00
-       350  500     150  $300.00      1     $300.00
-
-    Snow, a bill of $600.00: you pay $390.00
-      From   To  Length     Cost  Homes  Your share
-         0  200     200  $240.00      2     $120.00
-       200  350     150  $180.00      2      $90.00
-       350  500     150  $180.00      1     $180.00
-
-    You owe $973.33 in all.
-
-    """
   with_tool(() => {
     write_file("road.txt", sketch)
-    expect run_command("road.txt") == CommandResult { stdout }
+    expect run_command("road.txt") == CommandResult { stdout: report("excused-from-plowing.out") }
   })
 }
 
@@ -768,135 +518,10 @@ test "homes are excused from a bill that covers two branches" with scenarios {
                        (Evans)
 
     """
-  stdout = """
-    Snow: $1,100.03
-    ===============
-      From   To  Length     Cost  Shared by
-         0  200     200  $200.01  Chen, Evans, Diaz
-       200  500     300  $300.01  Chen, Evans, Diaz
-       500  700     200  $200.00  Chen, Evans
-       500  900     400  $400.01  Diaz
-
-      Home     Share
-      Chen   $266.68
-      Evans  $266.67
-      Diaz   $566.68
-
-    All repairs: $1,100.03
-    ======================
-      Home      Owes
-      Ames     $0.00
-      Chen   $266.68
-      Evans  $266.67
-      Lot 7    $0.00
-      Diaz   $566.68
-
-
-    Statement for Ames
-    ==================
-    Your driveway meets the road at 200. Your way out is drawn with #.
-
-                              [Snow 0-900 $1,100.03 except (lot 7) (AMES)]
-    ENTRANCE####200------500----------------------------------------------------900...(Diaz)
-                 #        |
-              *Ames*      | [Snow 500-700]
-                          |
-                (Chen)...700...(Lot 7)
-                          :
-                       (Evans)
-
-    Snow, a bill of $1,100.03: you are excused
-
-    You owe $0.00 in all.
-
-
-    Statement for Chen
-    ==================
-    Your driveway meets the road at 700. Your way out is drawn with #.
-
-                              [Snow 0-900 $1,100.03 except (lot 7) (AMES)]
-    ENTRANCE####200######500----------------------------------------------------900...(Diaz)
-                 :        #
-              (Ames)      # [Snow 500-700]
-                          #
-                *Chen*###700...(Lot 7)
-                          :
-                       (Evans)
-
-    Snow, a bill of $1,100.03: you pay $266.68
-      From   To  Length     Cost  Homes  Your share
-         0  200     200  $200.01      3      $66.67
-       200  500     300  $300.01      3     $100.01
-       500  700     200  $200.00      2     $100.00
-
-    You owe $266.68 in all.
-
-
-    Statement for Evans
-    ===================
-    Your driveway meets the road at 700. Your way out is drawn with #.
-
-                              [Snow 0-900 $1,100.03 except (lot 7) (AMES)]
-    ENTRANCE####200######500----------------------------------------------------900...(Diaz)
-                 :        #
-              (Ames)      # [Snow 500-700]
-                          #
-                (Chen)...700...(Lot 7)
-                          #
-                       *Evans*
-
-    Snow, a bill of $1,100.03: you pay $266.67
-      From   To  Length     Cost  Homes  Your share
-         0  200     200  $200.01      3      $66.67
-       200  500     300  $300.01      3     $100.00
-       500  700     200  $200.00      2     $100.00
-
-    You owe $266.67 in all.
-
-
-    Statement for Lot 7
-    ===================
-    Your driveway meets the road at 700. Your way out is drawn with #.
-
-                              [Snow 0-900 $1,100.03 except (lot 7) (AMES)]
-    ENTRANCE####200######500----------------------------------------------------900...(Diaz)
-                 :        #
-              (Ames)      # [Snow 500-700]
-                          #
-                (Chen)...700###*Lot 7*
-                          :
-                       (Evans)
-
-    Snow, a bill of $1,100.03: you are excused
-
-    You owe $0.00 in all.
-
-
-    Statement for Diaz
-    ==================
-    Your driveway meets the road at 900. Your way out is drawn with #.
-
-                              [Snow 0-900 $1,100.03 except (lot 7) (AMES)]
-    ENTRANCE####200######500####################################################900###*Diaz*
-                 :        |
-              (Ames)      | [Snow 500-700]
-                          |
-                (Chen)...700...(Lot 7)
-                          :
-                       (Evans)
-
-    Snow, a bill of $1,100.03: you pay $566.68
-      From   To  Length     Cost  Homes  Your share
-         0  200     200  $200.01      3      $66.67
-       200  500     300  $300.01      3     $100.00
-       500  900     400  $400.01      1     $400.01
-
-    You owe $566.68 in all.
-
-    """
   with_tool(() => {
     write_file("road.txt", sketch)
-    expect run_command("road.txt") == CommandResult { stdout }
+    expect run_command("road.txt")
+      == CommandResult { stdout: report("excused-on-two-branches.out") }
   })
 }
 
@@ -914,122 +539,11 @@ test "an excused home gets back what it paid the contractor" with scenarios {
     (Brook) paid $90 for [Ditch]
 
     """
-  stdout = """
-    Ditch: $90.00
-    =============
-      From   To  Length    Cost  Shared by
-         0  200     200  $90.00  Brook, Ames, Chen
-
-      Home    Share
-      Brook  $30.00
-      Ames   $30.00
-      Chen   $30.00
-
-    Snow: $600.01
-    =============
-      From   To  Length     Cost  Shared by
-         0  200     200  $240.00  Brook, Chen
-       200  500     300  $360.01  Chen
-
-      Home     Share
-      Brook  $120.00
-      Chen   $480.01
-
-    All repairs: $690.01
-    ====================
-      Home      Owes
-      Brook  $150.00
-      Ames    $30.00
-      Chen   $510.01
-
-    Settling up
-    ===========
-      Home     Share     Paid  Received   Balance
-      Brook  $150.00   $90.00     $0.00    $60.00
-      Ames    $30.00  $200.00     $0.00  -$170.00
-      Chen   $510.01    $0.00     $0.00   $510.01
-
-      (Chen) pays $400.01 for [Snow]
-      (Brook) pays $60.00 to (Ames)
-      (Chen) pays $110.00 to (Ames)
-
-
-    Statement for Brook
-    ===================
-    Your driveway meets the road at 200. Your way out is drawn with #.
-
-    [Ditch 0-200 $90]
-    [Snow 0-500 $600.01 except (Ames)]
-    ENTRANCE######200--------------------------500...(Chen)
-                   #                            :
-                *Brook*                       (Ames)
-
-    Ditch, a bill of $90.00: you pay $30.00
-      From   To  Length    Cost  Homes  Your share
-         0  200     200  $90.00      3      $30.00
-
-    Snow, a bill of $600.01: you pay $120.00
-      From   To  Length     Cost  Homes  Your share
-         0  200     200  $240.00      2     $120.00
-
-    Your share is $150.00 in all.
-      (Brook) paid $90.00 for [Ditch]
-    You still owe $60.00.
-      (Brook) pays $60.00 to (Ames)
-
-
-    Statement for Ames
-    ==================
-    Your driveway meets the road at 500. Your way out is drawn with #.
-
-    [Ditch 0-200 $90]
-    [Snow 0-500 $600.01 except (Ames)]
-    ENTRANCE######200##########################500...(Chen)
-                   :                            #
-                (Brook)                       *Ames*
-
-    Ditch, a bill of $90.00: you pay $30.00
-      From   To  Length    Cost  Homes  Your share
-         0  200     200  $90.00      3      $30.00
-
-    Snow, a bill of $600.01: you are excused
-
-    Your share is $30.00 in all.
-      (Ames) paid $200.00 for [Snow]
-    You are owed $170.00.
-      (Brook) pays $60.00 to (Ames)
-      (Chen) pays $110.00 to (Ames)
-
-
-    Statement for Chen
-    ==================
-    Your driveway meets the road at 500. Your way out is drawn with #.
-
-    [Ditch 0-200 $90]
-    [Snow 0-500 $600.01 except (Ames)]
-    ENTRANCE######200##########################500###*Chen*
-                   :                            :
-                (Brook)                       (Ames)
-
-    Ditch, a bill of $90.00: you pay $30.00
-      From   To  Length    Cost  Homes  Your share
-         0  200     200  $90.00      3      $30.00
-
-    Snow, a bill of $600.01: you pay $480.01
-      From   To  Length     Cost  Homes  Your share
-         0  200     200  $240.00      2     $120.00
-       200  500     300  $360.01      1     $360.01
-
-    Your share is $510.01 in all.
-    You still owe $510.01.
-      (Chen) pays $400.01 for [Snow]
-      (Chen) pays $110.00 to (Ames)
-
-    """
   with_tool(() => {
     write_file("road.txt", sketch)
     write_file("paid.txt", payments)
-    expect run_command("road.txt --payments paid.txt") == CommandResult { stdout }
+    expect run_command("road.txt --payments paid.txt")
+      == CommandResult { stdout: report("excused-and-repaid.out") }
   })
 }
 
@@ -1198,92 +712,11 @@ test "what only looks like one of those slips is still accepted" with scenarios 
     (Diaz) paid $300 for [Exceptional washout] "(Diaz) paid $300 by check"
 
     """
-  stdout = """
-    Exceptional washout: $300.00
-    ============================
-      From   To  Length     Cost  Shared by
-       0.5  500   499.5  $300.00  Chen, Diaz
-
-      Home    Share
-      Chen  $150.00
-      Diaz  $150.00
-
-    Culvert 1: $500.00
-    ==================
-      From   To  Length     Cost  Shared by
-       700  800     100  $500.00  Chen
-
-      Home    Share
-      Chen  $500.00
-
-    All repairs: $800.00
-    ====================
-      Home     Owes
-      Chen  $650.00
-      Diaz  $150.00
-
-    Settling up
-    ===========
-      Home    Share     Paid  Received   Balance
-      Chen  $650.00    $0.00     $0.00   $650.00
-      Diaz  $150.00  $300.00     $0.00  -$150.00
-
-      (Chen) pays $500.00 for [Culvert 1]
-      (Chen) pays $150.00 to (Diaz)
-
-
-    Statement for Chen
-    ==================
-    Your driveway meets the road at 900. Your way out is drawn with #.
-
-    "Plowed all winter, except in thaws"
-
-    ENTRANCE############################500-----------------------------900...(Diaz)
-      [Exceptional washout 0.5-500 $300] #
-                                         #       [Culvert 1 700-800 $500]
-                                         #####600###########################900###*Chen*
-
-    Exceptional washout, a bill of $300.00: you pay $150.00
-      From   To  Length     Cost  Homes  Your share
-       0.5  500   499.5  $300.00      2     $150.00
-
-    Culvert 1, a bill of $500.00: you pay $500.00
-      From   To  Length     Cost  Homes  Your share
-       700  800     100  $500.00      1     $500.00
-
-    Your share is $650.00 in all.
-    You still owe $650.00.
-      (Chen) pays $500.00 for [Culvert 1]
-      (Chen) pays $150.00 to (Diaz)
-
-
-    Statement for Diaz
-    ==================
-    Your driveway meets the road at 900. Your way out is drawn with #.
-
-    "Plowed all winter, except in thaws"
-
-    ENTRANCE############################500#############################900###*Diaz*
-      [Exceptional washout 0.5-500 $300] |
-                                         |       [Culvert 1 700-800 $500]
-                                         +----600---------------------------900...(Chen)
-
-    Exceptional washout, a bill of $300.00: you pay $150.00
-      From   To  Length     Cost  Homes  Your share
-       0.5  500   499.5  $300.00      2     $150.00
-
-    Culvert 1, a bill of $500.00: not on your way out
-
-    Your share is $150.00 in all.
-      (Diaz) paid $300.00 for [Exceptional washout]
-    You are owed $150.00.
-      (Chen) pays $150.00 to (Diaz)
-
-    """
   with_tool(() => {
     write_file("road.txt", sketch)
     write_file("paid.txt", payments)
-    expect run_command("road.txt --payments paid.txt") == CommandResult { stdout }
+    expect run_command("road.txt --payments paid.txt")
+      == CommandResult { stdout: report("look-alikes.out") }
   })
 }
 
@@ -1424,55 +857,10 @@ test "payments are counted when there are no repairs, even one of $0" with scena
     (Brook) paid $0 to (Ames)
 
     """
-  stdout = """
-    All repairs: $0.00
-    ==================
-      Home    Owes
-      Ames   $0.00
-      Brook  $0.00
-
-    Settling up
-    ===========
-      Home   Share    Paid  Received  Balance
-      Ames   $0.00  $25.00     $0.00  -$25.00
-      Brook  $0.00   $0.00    $25.00   $25.00
-
-      (Brook) pays $25.00 to (Ames)
-
-
-    Statement for Ames
-    ==================
-    Your driveway meets the road at 200. Your way out is drawn with #.
-
-    ENTRANCE###200---500...(Brook)
-                #
-              *Ames*
-
-    Your share is $0.00 in all.
-      (Ames) paid $25.00 to (Brook)
-      (Brook) paid $0.00 to (Ames)
-    You are owed $25.00.
-      (Brook) pays $25.00 to (Ames)
-
-
-    Statement for Brook
-    ===================
-    Your driveway meets the road at 500. Your way out is drawn with #.
-
-    ENTRANCE###200###500###*Brook*
-                :
-              (Ames)
-
-    Your share is $0.00 in all.
-      (Ames) paid $25.00 to (Brook)
-      (Brook) paid $0.00 to (Ames)
-    You still owe $25.00.
-      (Brook) pays $25.00 to (Ames)
-
-    """
   with_tool(() => {
     write_file("road.txt", sketch)
     write_file("paid.txt", payments)
-    expect run_command("road.txt --payments paid.txt") == CommandResult { stdout }
+    expect run_command("road.txt --payments paid.txt")
+      == CommandResult { stdout: report("no-repairs.out") }
   })
 }
