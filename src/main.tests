@@ -18,6 +18,46 @@ fn with_tool(scene: fn()) {
   })
 }
 
+// Draws a line of brackets above a road that Ames uses as far as 200, and Brook as far as 500.
+fn above_lane(brackets: Str) -> Text {
+  """
+    {brackets}
+    ENTRANCE------200------------------------------500...(Brook)
+                   :
+                 (Ames)
+
+    """
+}
+
+// The message has to point at the place, whether or not one home's statement is asked for.
+fn expect_sketch_refused(sketch: Str, message: Str, line: Size = 1, column: Size = 1) {
+  stderr = """
+    road-costs: line {line}, column {column}: {message}
+      {sketch.lines()[line - 1]}
+      {"^".pad_start(column)}
+
+    """
+  with_tool(
+    () => for arguments in ["-", "- --home Ames", "- --home Diaz"] {
+      expect run_command(arguments, input: sketch) == CommandResult { exit_code: 1, stderr }
+    }
+  )
+}
+
+const stretch_in_name =
+  "a repair's name can't hold a $, or a digit, a hyphen and a digit in a row; "
+    + "each stretch needs its own bracket with the same name, with the amount in just one"
+
+const misplaced_except =
+  "except and its homes go right after the bill's amount, as in [Snow 0-500 $600 except (Ames)]; "
+    + `a repair's name can't hold the word "except"`
+
+const near_chen =
+  "this bracket is beside the driveway of (Chen), which isn't shared road; move it away"
+
+const two_branches =
+  "this bracket is beside two branches; move it away from the one that it isn't for"
+
 test "the example, from a file and from standard input" with scenarios {
   with_tool(() => {
     expected = CommandResult { stdout: alder_lane_report.utf8_lossy() }
@@ -51,28 +91,6 @@ test "a marker that decreases stops the calculation, and is pointed at" with sce
   })
 }
 
-// Draws a line of brackets above a road that Brook uses as far as 200, and Ames as far as 500.
-fn above_lane(brackets: Str) -> Text {
-  """
-    {brackets}
-    ENTRANCE----200--------------------------------500...(Ames)
-                 :
-              (Brook)
-
-    """
-}
-
-// What the command gives for a name that's refused, in a bracket on the sketch's first line.
-fn name_refusal(line: Str, column: Size) -> CommandResult {
-  stderr = """
-    road-costs: line 1, column {column}: a repair's name can't hold a $, or a digit, a hyphen and a digit in a row; each stretch needs its own bracket with the same name, with the amount in just one
-      {line}
-      {"^".pad_start(column)}
-
-    """
-  CommandResult { exit_code: 1, stderr }
-}
-
 test "a name that holds a stretch or an amount is refused, and is pointed at" with scenarios {
   line = " ".repeat(17) + each(
     "[Potholes 0-100, 300-500 $900]",
@@ -80,18 +98,13 @@ test "a name that holds a stretch or an amount is refused, and is pointed at" wi
     "[Gravel $300 0-500 $100]",
     "[Snow 2025-26 0-500 $400]",
   )
-  with_tool(() => {
-    expect run_command("-", input: above_lane(line)) == name_refusal(line, 18)
-    expect run_command("- --home Ames", input: above_lane(line)) == name_refusal(line, 18)
-  })
+  expect_sketch_refused(above_lane(line), stretch_in_name, column: 18)
 }
 
 test "a second stretch is refused in a bracket that has no amount" with scenarios {
   line = "[Potholes 0-50 $900]   [Potholes 250-280 300-500]"
   input = "{line}\nENTRANCE-------------200---------------------------500...(Ames)\n"
-  with_tool(() => {
-    expect run_command("-", input: input) == name_refusal(line, 24)
-  })
+  expect_sketch_refused(input, stretch_in_name, column: 24)
 }
 
 test "one bill covers two separate stretches, each in its own bracket" with scenarios {
@@ -108,7 +121,7 @@ test "one bill covers two separate stretches, each in its own bracket" with scen
   })
 }
 
-test "other names may have digits and hyphens, and homes and notes aren't limited" with scenarios {
+test "a repair's name may have digits and hyphens; homes and notes have no limit" with scenarios {
   sketch = """
     "2025-26, about $1,000"
                         [Snow 2025/26 0-500 $400]
@@ -146,17 +159,6 @@ test "other names may have digits and hyphens, and homes and notes aren't limite
   })
 }
 
-// What the command gives for a bracket on the sketch's second line that's too near Chen's home.
-fn chen_refusal(sketch: [Str], column: Size) -> CommandResult {
-  stderr = """
-    road-costs: line 2, column {column}: this bracket is beside the driveway of (Chen), which isn't shared road; move it away
-      {sketch[1]}
-      {"^".pad_start(column)}
-
-    """
-  CommandResult { exit_code: 1, stderr }
-}
-
 const road_to_diaz = `ENTRANCE--200-------------------------------------600..(Diaz)`
 
 test "a bracket beside a home on another branch is refused, and is pointed at" with scenarios {
@@ -172,13 +174,10 @@ test "a bracket beside a home on another branch is refused, and is pointed at" w
       `           +------700--------------------------(Chen)`,
     ),
   ]
-  with_tool(() => {
-    expect run_command("-", input: sketch.join("\n")) == chen_refusal(sketch, 24)
-    expect run_command("- --home Diaz", input: sketch.join("\n")) == chen_refusal(sketch, 24)
-  })
+  expect_sketch_refused(sketch.join("\n"), near_chen, line: 2, column: 24)
 }
 
-test "so is one that's a space from that home's name" with scenarios {
+test "a bracket that's a space from a name on another branch is refused" with scenarios {
   sketch: List<Str> = [
     road_to_diaz,
     `           |             [Gravel 0-600 $900] (Chen)`,
@@ -186,21 +185,17 @@ test "so is one that's a space from that home's name" with scenarios {
     `           |                                 :`,
     `           +--------------------------------700`,
   ]
-  with_tool(() => {
-    expect run_command("-", input: sketch.join("\n")) == chen_refusal(sketch, 26)
-  })
+  expect_sketch_refused(sketch.join("\n"), near_chen, line: 2, column: 26)
 }
 
-test "so is one that's stacked on a bracket beside that home" with scenarios {
+test "a bracket stacked on one beside another branch's home is refused" with scenarios {
   sketch: List<Str> = [
     road_to_diaz,
     `           |           [Culvert 300-400 $500]`,
     `           |           [Ditch 200-300 $90]`,
     each(`           +------400..........................(Chen)`, `           +------400..(Chen)`),
   ]
-  with_tool(() => {
-    expect run_command("-", input: sketch.join("\n")) == chen_refusal(sketch, 24)
-  })
+  expect_sketch_refused(sketch.join("\n"), near_chen, line: 2, column: 24)
 }
 
 test "a bracket that's a line away from a home on another branch is charged" with scenarios {
@@ -296,7 +291,7 @@ test "a bracket may be beside the name of a home on the way in, or along the wor
   })
 }
 
-test "input that isn't a sketch" with scenarios {
+test "a sketch that's missing, empty or not text is refused, and --help shows one" with scenarios {
   with_tool(() => {
     write_file("photo", [u8(0xff), 0xd8])
     expect run_command("photo") == CommandResult {
@@ -419,7 +414,7 @@ test "--home prints one statement with its payments" with scenarios {
   })
 }
 
-fn expect_refusal(payments: [Str], message: Str) {
+fn expect_payments_refused(payments: [Str], message: Str) {
   with_tool(() => {
     write_file("paid.txt", payments.map(line => "{line}\n").join(""))
     expected = CommandResult { exit_code: 1, stderr: "road-costs: {message}\n" }
@@ -429,7 +424,7 @@ fn expect_refusal(payments: [Str], message: Str) {
 }
 
 test "a payment that takes a repair above its bill is refused" with scenarios {
-  expect_refusal(
+  expect_payments_refused(
     [
       `"Culvert"`,
       `(Evans) paid $1,000 for [Culvert]`,
@@ -443,7 +438,7 @@ test "a payment that takes a repair above its bill is refused" with scenarios {
 }
 
 test "a second payment on a line isn't taken for part of a note" with scenarios {
-  expect_refusal(
+  expect_payments_refused(
     [
       `(Ames) paid $160 to (Diaz)`,
       `(Brook) paid $760 to (Diaz) "May" (Chen) paid $860 to (Diaz) "June"`,
@@ -454,7 +449,7 @@ test "a second payment on a line isn't taken for part of a note" with scenarios 
 }
 
 test "a payment to a home that isn't in the sketch is refused" with scenarios {
-  expect_refusal(
+  expect_payments_refused(
     [`(Diaz) paid $4,400 for [Gravel]`, `(Ames) paid $160 to (Diaz)`, `(Chen) paid $860 to (Dias)`],
     "payments line 3: the sketch has no home called (Dias)",
   )
@@ -576,99 +571,57 @@ test "a home is told that it's excused, even from work that isn't on its way out
   })
 }
 
-fn expect_bad_bracket(bracket: Str, message: Str) {
-  input = """
-    {bracket}
-    ENTRANCE------200------------------------------500...(Brook)
-                   :
-                 (Ames)
-
-    """
-  stderr = "road-costs: line 1, column 1: {message}\n  {bracket}\n  ^\n"
-  with_tool(() => {
-    expect run_command("-", input: input) == CommandResult { exit_code: 1, stderr }
-  })
-}
-
 test "excusing a home that isn't in the sketch is refused" with scenarios {
-  expect_bad_bracket(
-    "[Snow 0-500 $600 except (Ames) (Amos)]",
-    "the sketch has no home called (Amos)",
-  )
+  sketch = above_lane("[Snow 0-500 $600 except (Ames) (Amos)]")
+  expect_sketch_refused(sketch, "the sketch has no home called (Amos)")
 }
 
 test "except is refused with no home after it, or with anything else" with scenarios {
-  expect_bad_bracket(
-    each("[Snow 0-500 $600 except]", "[Snow 0-500 $600 except (Ames) $50]"),
+  sketch = above_lane(each("[Snow 0-500 $600 except]", "[Snow 0-500 $600 except (Ames) $50]"))
+  expect_sketch_refused(
+    sketch,
     "write one or more homes after except, and nothing else: except (Ames) (Chen)",
   )
 }
 
 test "except is refused in a repair's name, or with no amount before it" with scenarios {
-  expect_bad_bracket(
-    each("[Snow except (Ames) 0-500 $600]", "[Snow 0-500 except (Ames)]"),
-    "except and its homes go right after the bill's amount, as in [Snow 0-500 $600 except (Ames)]; "
-      + `a repair's name can't hold the word "except"`,
-  )
+  sketch = above_lane(each("[Snow except (Ames) 0-500 $600]", "[Snow 0-500 except (Ames)]"))
+  expect_sketch_refused(sketch, misplaced_except)
 }
-
-// Checks that a sketch is refused with a message that points at the first bracket in it.
-fn expect_first_bracket_refused(sketch: [Str], message: Str) {
-  row = sketch.find_where(line => line.has('[')) else panic("the sketch has a bracket")
-  column = sketch[row].find_or_end('[') + 1
-  stderr = """
-    road-costs: line {row + 1}, column {column}: {message}
-      {sketch[row]}
-      {"^".pad_start(column)}
-
-    """
-  with_tool(() => {
-    expect run_command("-", input: sketch.join("\n")) == CommandResult { exit_code: 1, stderr }
-  })
-}
-
-const two_branches =
-  "this bracket is beside two branches; move it away from the one that it isn't for"
 
 test "a bracket between two branches is refused, whatever their distances there" with scenarios {
-  expect_first_bracket_refused(
-    [
-      `ENTRANCE--500----------------------------------------900...(Diaz)`,
-      `           |     [Culvert 700-800 $500]`,
-      `           +-----------------------------600---------900...(Chen)`,
-    ],
-    two_branches,
-  )
+  sketch = [
+    `ENTRANCE--500----------------------------------------900...(Diaz)`,
+    `           |     [Culvert 700-800 $500]`,
+    `           +-----------------------------600---------900...(Chen)`,
+  ]
+  expect_sketch_refused(sketch.join("\n"), two_branches, line: 2, column: 18)
 }
 
-test "so is one that's beside another branch's marker, far short of the work" with scenarios {
-  expect_first_bracket_refused(
-    [
-      `ENTRANCE--500----------------------------------------900...(Diaz)`,
-      `           |  [Culvert 700-800 $500]`,
-      `           +--550`,
-      `               |`,
-      `              600-----900...(Chen)`,
-    ],
-    two_branches,
-  )
+test "a bracket beside another branch's marker is refused, far short of the work" with scenarios {
+  sketch = [
+    `ENTRANCE--500----------------------------------------900...(Diaz)`,
+    `           |  [Culvert 700-800 $500]`,
+    `           +--550`,
+    `               |`,
+    `              600-----900...(Chen)`,
+  ]
+  expect_sketch_refused(sketch.join("\n"), two_branches, line: 2, column: 15)
 }
 
-test "so is one that would lead a bracket stacked with it to another branch" with scenarios {
-  expect_first_bracket_refused(
-    [
-      `ENTRANCE--200---------------------------600..(Diaz)`,
-      `           | [Gravel 650-700 $100]`,
-      `           |   [Culvert 300-400 $500]`,
-      `           |`,
-      `          700..(Chen)`,
-    ],
-    two_branches,
-  )
+test "a bracket is refused if it would lead one in its stack to another branch" with scenarios {
+  sketch = [
+    `ENTRANCE--200---------------------------600..(Diaz)`,
+    `           | [Gravel 650-700 $100]`,
+    `           |   [Culvert 300-400 $500]`,
+    `           |`,
+    `          700..(Chen)`,
+  ]
+  expect_sketch_refused(sketch.join("\n"), two_branches, line: 2, column: 14)
 }
 
 test "a payment in quotes is refused, and isn't taken for a note" with scenarios {
-  expect_refusal(
+  expect_payments_refused(
     [`"May"`, `(Ames) paid $160 to (Diaz)`, `"(Diaz) paid $4,400.00 for [Gravel]"`],
     "payments line 3: this payment is in quotes, like a note; take the quotes off",
   )
@@ -676,27 +629,25 @@ test "a payment in quotes is refused, and isn't taken for a note" with scenarios
 
 test "except is refused before the distances, however it's written" with scenarios {
   words = each("Except (Ames)", "except Ames", "except(Ames)", "(except Ames)", "(Except Ames)")
-  expect_bad_bracket(
-    "[Snow {words} 0-500 $600]",
-    "except and its homes go right after the bill's amount, as in [Snow 0-500 $600 except (Ames)]; "
-      + `a repair's name can't hold the word "except"`,
-  )
+  sketch = above_lane("[Snow {words} 0-500 $600]")
+  expect_sketch_refused(sketch, misplaced_except)
 }
 
 test "a space in a bracket's first distance is refused" with scenarios {
-  expect_first_bracket_refused(
-    [
-      "[Culvert {each("1, 050", "1 050", "1, 150")}-1,200 $900]",
-      `ENTRANCE---1,000-------1,200..(Brook)`,
-      `             :`,
-      `           (Ames)`,
-    ],
+  sketch = [
+    "[Culvert {each("1, 050", "1 050", "1, 150")}-1,200 $900]",
+    `ENTRANCE---1,000-------1,200..(Brook)`,
+    `             :`,
+    `           (Ames)`,
+  ]
+  expect_sketch_refused(
+    sketch.join("\n"),
     "look for a space in this bracket's first distance; a repair's name can't end in a digit and "
       + "a comma, and its first distance can't start with 0 and another digit",
   )
 }
 
-test "what only looks like one of those slips is still accepted" with scenarios {
+test "a name, a note or a bracket that only resembles a refused one is accepted" with scenarios {
   sketch = """
     "Plowed all winter, except in thaws"
 
@@ -728,43 +679,23 @@ test "a marker that decreases is refused on a branch with no home" with scenario
                   150
 
     """
-  stderr = """
-    road-costs: line 4, column 15: marker 150 comes after 200, but distances can't decrease away from the entrance
-                    150
-                    ^
-
-    """
-  with_tool(() => {
-    expect run_command("-", input: input) == CommandResult { exit_code: 1, stderr }
-  })
+  message = "marker 150 comes after 200, but distances can't decrease away from the entrance"
+  expect_sketch_refused(input, message, line: 4, column: 15)
 }
 
 test "a later bracket's missing amount is reported before a space in a distance" with scenarios {
-  line = "[Culvert 1, 150-200 $900]   [Ditch 200-500]"
-  stderr = """
-    road-costs: line 1, column 29: Ditch needs an amount, such as $1,200.00
-      {line}
-      {"^".pad_start(29)}
-
-    """
-  with_tool(() => {
-    expect run_command("-", input: above_lane(line)) == CommandResult { exit_code: 1, stderr }
-  })
+  sketch = above_lane("[Culvert 1, 150-200 $900]   [Ditch 200-500]")
+  expect_sketch_refused(sketch, "Ditch needs an amount, such as $1,200.00", column: 29)
 }
 
 test "a misplaced except and its homes are reported before backward distances" with scenarios {
-  expect_bad_bracket(
-    "[Snow except (Ames) 500-0 $600]",
-    "except and its homes go right after the bill's amount, as in [Snow 0-500 $600 except (Ames)]; "
-      + `a repair's name can't hold the word "except"`,
-  )
+  sketch = above_lane("[Snow except (Ames) 500-0 $600]")
+  expect_sketch_refused(sketch, misplaced_except)
 }
 
 test "backward distances are reported before the word except in a name" with scenarios {
-  expect_bad_bracket(
-    "[Snow Except Ames 500-0 $600]",
-    "a repair runs from a smaller distance to a larger one",
-  )
+  sketch = above_lane("[Snow Except Ames 500-0 $600]")
+  expect_sketch_refused(sketch, "a repair runs from a smaller distance to a larger one")
 }
 
 test "a refused payment is reported before an unknown name after --home" with scenarios {
