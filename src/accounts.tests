@@ -1,6 +1,8 @@
+import ./helpers { accounts_for, problem_text, totals }
+
 // Writes a bracket beside each branch of a fork. Returns what Ames, Chen and Diaz owe for each
 // bill, or else the problem.
-fn owed(main: Str, side: Str) -> Text {
+fn billed(main: Str, side: Str) -> Text {
   rows = [
     "                   {main}",
     `ENTRANCE--100--300------500--600`,
@@ -10,56 +12,56 @@ fn owed(main: Str, side: Str) -> Text {
     "                | {side}",
     `               400..(Chen)`,
   ]
-  accounts = read_accounts(rows.join("\n")) catch e { return "{e.at?.text() else ""}: {e.message}" }
+  accounts = accounts_for(rows) catch e { return problem_text(e) }
   accounts.bills.map(bill => "{bill.repair.name} {bill.owed}").join("; ")
 }
 
 test "bills with different names are divided separately, even on the same road" {
-  expect owed("[Gravel 0-500 $1,500]", "[Ditch 200-400 $80]")
+  expect billed("[Gravel 0-500 $1,500]", "[Ditch 200-400 $80]")
     == "Gravel [100.00, 400.00, 1000.00]; Ditch [0.00, 60.00, 20.00]"
 }
 
 test "brackets with the same name are one bill, and either can have the amount" {
-  expect owed("[Gravel 100-500 $500]", "[gravel 300-400]") == "Gravel [0.00, 200.00, 300.00]"
-  expect owed("[Gravel 100-500]", "[Gravel 300-400 $500]") == "Gravel [0.00, 200.00, 300.00]"
+  expect billed("[Gravel 100-500 $500]", "[gravel 300-400]") == "Gravel [0.00, 200.00, 300.00]"
+  expect billed("[Gravel 100-500]", "[Gravel 300-400 $500]") == "Gravel [0.00, 200.00, 300.00]"
 }
 
-test "a sketch needn't have any repairs" { expect owed("", "") == "" }
+test "a sketch needn't have any repairs" { expect billed("", "") == "" }
 
 test "a bill has just one amount" {
-  expect owed("[Gravel 0-500]", "")
+  expect billed("[Gravel 0-500]", "")
     == "line 1, column 20: Gravel needs an amount, such as $1,200.00"
-  expect owed("[Gravel 0-500 $5]", "[Gravel 300-400 $5]")
+  expect billed("[Gravel 0-500 $5]", "[Gravel 300-400 $5]")
     .starts_with("line 6, column 19: Gravel already has an amount, at line 1, column 20;")
 }
 
 test "a bill can't count the same road twice" {
-  expect owed("[Gravel 0-500 $5]", "[Gravel 299-400]")
+  expect billed("[Gravel 0-500 $5]", "[Gravel 299-400]")
     == "line 6, column 19: some of this road is already in the bracket for Gravel at line 1, column 20"
 }
 
 test "work past the last driveway is refused" {
-  expect owed("[Gravel 0-550 $5]", "")
+  expect billed("[Gravel 0-550 $5]", "")
     == "line 1, column 20: no home's way out crosses 500-550, so nobody can be charged for that part of Gravel"
 }
 
 test "a home is excused from all of a bill's brackets, and from no other bill" {
-  expect owed("[Snow 0-500]", "[snow 300-400 $600 except ( AMES )]")
+  expect billed("[Snow 0-500]", "[snow 300-400 $600 except ( AMES )]")
     == "Snow [0.00, 250.00, 350.00]"
-  expect owed("[Gravel 0-500 $1,500]", "[Ditch 0-400 $80 except (Diaz)]")
+  expect billed("[Gravel 0-500 $1,500]", "[Ditch 0-400 $80 except (Diaz)]")
     == "Gravel [100.00, 400.00, 1000.00]; Ditch [10.00, 70.00, 0.00]"
 }
 
 test "work that only excused homes lie beyond is refused, in whichever bracket it is" {
-  expect owed("[Snow 0-500]", "[Snow 300-400 $5 except (Diaz)]")
+  expect billed("[Snow 0-500]", "[Snow 300-400 $5 except (Diaz)]")
     == "line 1, column 20: no home's way out crosses 300-500, so nobody can be charged for that part of Snow; "
       + "every home beyond it is excused, and so doesn't count"
-  expect owed("[Snow 0-550]", "[Snow 300-400 $5 except (Ames)]")
+  expect billed("[Snow 0-550]", "[Snow 300-400 $5 except (Ames)]")
     == "line 1, column 20: no home's way out crosses 500-550, so nobody can be charged for that part of Snow"
 }
 
 test "bills that are too large to add up are refused" {
-  expect owed("[A 0-500 $92,233,720,368,547,758.07]", "[B 0-400 $0.01]")
+  expect billed("[A 0-500 $92,233,720,368,547,758.07]", "[B 0-400 $0.01]")
     == "line 6, column 19: with this one, the bills are too large to add up"
 }
 
@@ -77,7 +79,7 @@ test "a space is suspected just after a digit and a comma, or before a 0 and ano
     ("A 1, B", false),
   )
   from = each("0", "0.05", "10", "100", "00", "05", "050.5")
-  answer = owed("", "[{name} {from}-{each("400", "0400")} $5{each("", " except (Diaz)")}]")
+  answer = billed("", "[{name} {from}-{each("400", "0400")} $5{each("", " except (Diaz)")}]")
   if ends_in_digit_and_comma or from is "00" | "05" | "050.5" {
     expect answer.starts_with("line 6, column 19: look for a space")
   } else {
@@ -95,11 +97,11 @@ test "a bracket that's refused for anything else keeps that message, even with s
     ("1 050-400", "A 1 needs an amount"),
     ("1, 050-400 $5 except (Chen)", "no home's way out crosses 300-400"),
   )
-  expect owed("", "[A {rest}]").starts_with("line 6, column 19: {message}")
+  expect billed("", "[A {rest}]").starts_with("line 6, column 19: {message}")
 }
 
 test "a marker may start with 0 and another digit" {
-  expect totals(["[A 0-50 $5]", "ENTRANCE---------050..(Ames)"]) == "Ames 5.00"
+  expect totals(accounts_for(["[A 0-50 $5]", "ENTRANCE---------050..(Ames)"])) == "Ames 5.00"
 }
 
 type Part = nothing | word | stretch | amount
@@ -137,27 +139,20 @@ test "every stretch and amount in a bracket is charged, or the sketch is refused
   expect accounts.owed_by(0) == Usd.units(100 * dollars)
 }
 
-// Returns what each home owes in all.
-fn totals(rows: [Str]) -> Text {
-  accounts = read_accounts(rows.join("\n"))
-  homes = accounts.layout.road.homes
-  List.filled_by(homes.size, at => "{homes[at].name} {accounts.owed_by(at)}").join(", ")
-}
-
 test "a cent that two branches tie for goes to the first home, whichever side it's drawn on" {
   (west, east) = each(("Ames", "Bell"), ("Bell", "Ames"))
-  expect totals([
+  expect totals(accounts_for([
     `        [A 0-100]         [A 0-100 $100.01]`,
     "({west})..100------ENTRANCE-----------------100..({east})",
-  ]) == "Ames 50.01, Bell 50.00"
+  ])) == "Ames 50.01, Bell 50.00"
 }
 
 test "in a tie between branches, a nearer driveway comes before an earlier name" {
   (west, east) = each(("(Ames)..300", "200..(Bell)"), ("(Bell)..200", "300..(Ames)"))
-  expect totals([
+  expect totals(accounts_for([
     `        [A 0-100]         [A 0-100 $100.01]`,
     "{west}------ENTRANCE-----------------{east}",
-  ]) == "Bell 50.01, Ames 50.00"
+  ])) == "Bell 50.01, Ames 50.00"
 }
 
 test "any home can be excused, and is matched as in payments" {
@@ -167,31 +162,31 @@ test "any home can be excused, and is matched as in payments" {
     (`$5 "Zoë"`, "$5 \"ZOE\u{308}\""),
     ("Mary  Ann", "Mary\u{a0} Ann"),
   )
-  expect totals([
+  expect totals(accounts_for([
     "         [Snow 0-100 $50 except ({written})]",
     "ENTRANCE-----------------------------------------100--200..({drawn})",
     `                                                  :`,
     `                                               (Ames)`,
-  ]) == "Ames 50.00, {drawn} 0.00"
+  ])) == "Ames 50.00, {drawn} 0.00"
 }
 
 test "the slips that a sketch can't settle are read as README.md says" {
-  expect totals([
+  expect totals(accounts_for([
     `[Culvert 1 150-1,200 $900]`,
     `ENTRANCE---1,000-------1,200..(Brook)`,
     `             :`,
     `           (Ames)`,
-  ]) == "Ames 364.29, Brook 535.71"
-  expect totals([
+  ])) == "Ames 364.29, Brook 535.71"
+  expect totals(accounts_for([
     `    ENTRANCE`,
     `          | [Gravel 0-0.5 $1,000]`,
     `(Ames)....2`,
     `          |`,
     `(Brook)...5`,
-  ]) == "Ames 500.00, Brook 500.00"
-  expect totals([
+  ])) == "Ames 500.00, Brook 500.00"
+  expect totals(accounts_for([
     `ENTRANCE------------------------500----900..(Diaz)`,
     `         [Chen spur 0-200 $600] |`,
     `                               700..(Chen)`,
-  ]) == "Chen 300.00, Diaz 300.00"
+  ])) == "Chen 300.00, Diaz 300.00"
 }

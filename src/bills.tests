@@ -1,7 +1,5 @@
 import ./numbers { Distance }
-import ./sample_road { forked_road }
-
-fn stretch(from: Distance, to: Distance, toward: Size) -> Stretch { Stretch { from, to, toward } }
+import ./samples { forked_road, stretch }
 
 fn repair(amount: Usd, stretches: [Stretch], excused: [Size] = []) -> Repair {
   Repair { name: "Gravel", amount, stretches, excused }

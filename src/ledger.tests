@@ -1,4 +1,5 @@
 import ./accounts { read_accounts }
+import ./samples { ditch_and_plowing }
 
 const ames = 0
 const cole = 1
@@ -7,15 +8,8 @@ const ditch = 0
 const plowing = 1
 const most_dollars: Usd = 92_233_720_368_547_758.07
 
-// The shares are $133.34, $433.34 and $433.33.
 fn ledger_with(payments: [Payment]) -> Ledger {
-  rows = [
-    `        [Ditch 0-100 $100.01]       [Plowing 0-300 $900]`,
-    `ENTRANCE-----------------------100-----------------------------300...(Diaz)`,
-    `                                :                               :`,
-    `                              (Ames)                          (Cole)`,
-  ]
-  var ledger = Ledger(read_accounts(rows.join("\n")))
+  var ledger = Ledger(read_accounts(ditch_and_plowing))
   for payment in payments { ledger.record(payment) }
   ledger
 }

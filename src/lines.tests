@@ -1,13 +1,11 @@
+import ./helpers { problem_text }
 import ./sketch { read_sketch }
 
 // Follows each line that leaves the entrance, and returns where they end, or the first problem.
 fn ends(rows: [Str]) -> Text {
   sketch = read_sketch(rows.join("\n"))
   start = sketch.labels.first_where(label => label.meaning is :entrance) else panic("no entrance")
-  lines = exits(sketch, start).map(exit => follow(sketch, exit)) catch e {
-    return "{e.at?.text() else ""}: {e.message}"
-  }
-
+  lines = exits(sketch, start).map(exit => follow(sketch, exit)) catch e { return problem_text(e) }
   lines.map(line => sketch.labels[line.end].at).map(at => "{at.row},{at.column}").sorted().join(" ")
 }
 

@@ -1,4 +1,5 @@
 import ./accounts { read_accounts }
+import ./helpers { slips_in }
 
 const lane = """
          [Ditch 0-100 $100.01]    [3"  rock (to) 0-300 $900]
@@ -90,9 +91,8 @@ test "the first bad line is reported, whatever is wrong with later ones" {
 test "after any slip, every amount is counted, or the file is refused" {
   file = "(Ames) paid $12 to (Cole) \"a\"\n\"b\"\n(Cole) paid $34 for [Ditch] \"c\"\n"
   accounts = read_accounts(lane)
-  (removed, added) = (each(0, 1), each("", " ", "\n", "\r", "\"", "7", "x", "(", ")", "[", "]"))
-  for at in 0..file.size {
-    text = file[..at] + added + file[at + removed..]
+  typed = each("", " ", "\n", "\r", "\"", "7", "x", "(", ")", "[", "]")
+  for text in slips_in(file, typed) {
     ledger = read_ledger(text, accounts) catch _ { continue }
     written = text.split('$').list()[1..].map(rest => rest.words().first()?.to_int())
     expect ledger.payments.size == 2

@@ -1,6 +1,4 @@
-import ./sample_road { forked_road }
-
-fn stretch(from: Distance, to: Distance, toward: Size) -> Stretch { Stretch { from, to, toward } }
+import ./samples { forked_road, stretch }
 
 test "a stretch is cut at driveways and forks, but not at a plain marker" {
   expect cut(forked_road(), stretch(50, 500, 4))

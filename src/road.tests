@@ -1,4 +1,4 @@
-import ./sample_road { forked_road }
+import ./samples { forked_road }
 
 test "a marker may repeat the distance before it, but not fall below it" {
   var road = forked_road()

@@ -1,10 +1,9 @@
+import ./helpers { problem_text }
+
 fn meanings(text: Str) -> List<Meaning> { read_sketch(text).labels.map(label => label.meaning) }
 
 fn refusal(text: Str) -> Text {
-  _ = read_sketch(text) catch e {
-    return if e.at is some(at) { "{at.text()}: {e.message}" } else { e.message }
-  }
-
+  _ = read_sketch(text) catch e { return problem_text(e) }
   "accepted"
 }
 

@@ -1,5 +1,6 @@
 // Makes every one-character slip in a sketch. None may quietly drop a home or a bill.
-import ./accounts { Accounts, read_accounts }
+import ./accounts { read_accounts }
+import ./helpers { slips_in, totals }
 import ./numbers { distance_text }
 
 const sketch = """
@@ -16,10 +17,6 @@ const sketch = """
                                               (Evans)
   """
 
-fn with_slip(at: Size, removed: Size, added: Str) -> Text {
-  sketch[..at] + added + sketch[at + removed..]
-}
-
 // Adds up all that follows a $, without asking whether it's in a bracket.
 fn cents_written(text: Str) -> Int {
   text.split('$').list()[1..].sum(rest => {
@@ -29,17 +26,10 @@ fn cents_written(text: Str) -> Int {
   })
 }
 
-fn owed(accounts: Accounts) -> List<Text> {
-  homes = accounts.layout.road.homes
-  List.filled_by(homes.size, at => "{homes[at].name} {accounts.owed_by(at)}")
-}
-
 test "after any slip, every home and every amount is counted, or the sketch is refused" {
   expect read_accounts(sketch).total == 5740.25
-  (removed, added) =
-    (each(0, 1), each("", " ", "\n", "-", "|", "+", ".", "7", "x", "$", "(", ")", "[", "]"))
-  for at in 0..sketch.size {
-    text = with_slip(at, removed, added)
+  typed = each("", " ", "\n", "-", "|", "+", ".", "7", "x", "$", "(", ")", "[", "]")
+  for text in slips_in(sketch, typed) {
     accounts = read_accounts(text) catch _ { continue }
     homes = accounts.layout.road.homes.size
     expect homes == 5
@@ -56,8 +46,8 @@ test "a slip in a line is refused, or else changes nothing that's owed" {
     if byte is ')' | ']' { is_in_label = false }
     if is_in_label or not " -|/\\.:+".has(byte) { continue }
 
-    after = read_accounts(with_slip(at, 1, symbol)) catch _ { continue }
-    expect owed(after) == owed(before)
+    after = read_accounts(sketch[..at] + symbol + sketch[at + 1..]) catch _ { continue }
+    expect totals(after) == totals(before)
   }
 }
 
@@ -68,12 +58,11 @@ test "after any slip in a bracket, its homes are still excused, or the sketch is
                                                        :        :
                                                      (Ames)   (Chen)
     """
-  expect owed(read_accounts("{bracket}\n{road}")) == ["Ames 0.00", "Chen 0.00", "Diaz 600.00"]
-  (removed, added) = (each(0, 1), each("", " ", "\n", "\"", "7", "x", "$", "(", ")", "[", "]"))
-  for at in 0..bracket.size {
-    text = bracket[..at] + added + bracket[at + removed..]
+  expect totals(read_accounts("{bracket}\n{road}")) == "Ames 0.00, Chen 0.00, Diaz 600.00"
+  typed = each("", " ", "\n", "\"", "7", "x", "$", "(", ")", "[", "]")
+  for text in slips_in(bracket, typed) {
     accounts = read_accounts("{text}\n{road}") catch _ { continue }
-    expect owed(accounts) == ["Ames 0.00", "Chen 0.00", "Diaz {accounts.total}"]
+    expect totals(accounts) == "Ames 0.00, Chen 0.00, Diaz {accounts.total}"
     expect accounts.total.units == cents_written(text)
   }
 }
@@ -95,7 +84,7 @@ test "wherever except is in a bracket, the home after it is excused, or the sket
     return
   }
 
-  expect owed(accounts) == ["Ames 0.00", "Diaz 600.00"]
+  expect totals(accounts) == "Ames 0.00, Diaz 600.00"
 }
 
 test "a space in a distance's thousands never moves the work, wherever the sketch can tell" {

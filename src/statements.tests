@@ -1,4 +1,4 @@
-import ./accounts { read_accounts }
+import ./helpers { accounts_for }
 
 test "a statement lists the pieces that a home shares, and the bills that it has no part in" {
   rows = [
@@ -7,7 +7,7 @@ test "a statement lists the pieces that a home shares, and the bills that it has
     `           :      :   [Ditch 1-2 $7]`,
     `        (Ames) (Brook)`,
   ]
-  expect statement(read_accounts(rows.join("\n")), 1).lines() == [
+  expect statement(accounts_for(rows), 1).lines() == [
     `Statement for Brook`,
     `===================`,
     `Your driveway meets the road at 1. Your way out is drawn with #.`,

@@ -1,11 +1,9 @@
+import ./helpers { problem_text }
 import ./sketch { read_sketch }
 
 // Returns each home with the markers on its way out, or else the problem.
 fn traced(rows: [Str]) -> Text {
-  road = trace_road(read_sketch(rows.join("\n"))).road catch e {
-    return if e.at is some(at) { "{at.text()}: {e.message}" } else { e.message }
-  }
-
+  road = trace_road(read_sketch(rows.join("\n"))).road catch e { return problem_text(e) }
   routes = road.homes.map(home => {
     var route = home.name, marker = home.marker
     while marker != entrance {

@@ -1,6 +1,7 @@
 // Payments, and what they add to the report.
 import server/scenarios { CommandResult, run_command, write_file }
 import ../main { with_tool }
+import ../samples { ditch_and_plowing }
 import ./helpers { report }
 
 // Returns the report on lane.txt, with what payments add to it. `additions` has the end of the
@@ -16,18 +17,10 @@ fn report_with(additions: Str) -> CommandResult {
   CommandResult { stdout: parts.join("\n\n\n") }
 }
 
-const short_lane = """
-          [Ditch 0-100 $100.01]       [Plowing 0-300 $900]
-  ENTRANCE-----------------------100-----------------------------300...(Diaz)
-                                  :                               :
-                                (Ames)                          (Cole)
-
-  """
-
 test "with no payments, the first of the largest shares pays each bill" with scenarios {
   input = ""
   with_tool(() => {
-    write_file("lane.txt", short_lane)
+    write_file("lane.txt", ditch_and_plowing)
     expect run_command("lane.txt --payments -", input: input)
       == report_with(report("nothing-paid.added"))
   })
@@ -44,7 +37,7 @@ test "once all is paid, nothing is left to pay" with scenarios {
     (Ames) paid $33.33 to (Diaz)
     """
   with_tool(() => {
-    write_file("lane.txt", short_lane)
+    write_file("lane.txt", ditch_and_plowing)
     expect run_command("lane.txt --payments -", input: input)
       == report_with(report("all-paid.added"))
   })

@@ -1,3 +1,6 @@
+// Roads that the tests of several modules share.
+import ./numbers { Distance }
+import ./pieces { Stretch }
 import ./road { Road, entrance }
 
 // The markers are numbered 1 to 4 along the top, and the one at 420 is 5.
@@ -19,3 +22,16 @@ pub fn forked_road() -> Road {
   road.add_home("Diaz", at_600)
   road
 }
+
+pub fn stretch(from: Distance, to: Distance, toward: Size) -> Stretch {
+  Stretch { from, to, toward }
+}
+
+// The shares are $133.34 for Ames, $433.34 for Cole and $433.33 for Diaz.
+pub const ditch_and_plowing = """
+          [Ditch 0-100 $100.01]       [Plowing 0-300 $900]
+  ENTRANCE-----------------------100-----------------------------300...(Diaz)
+                                  :                               :
+                                (Ames)                          (Cole)
+
+  """
