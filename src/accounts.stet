@@ -20,26 +20,26 @@ pub type Accounts {
   }
   claim @total.units == @bills.sum(bill => bill.repair.amount.units)
 
-pub spec fn Accounts.cents_from(self, home: Int) -> Int {
+pub spec fn Accounts.cents_owed_by(self, home: Int) -> Int {
   @bills.sum(bill => (bill.owed.get(home) else 0).units)
 }
 
 pub fn Accounts.owed_by(self, home: Size) -> Usd {
-  claim result.units == @cents_from(home)
+  claim result.units == @cents_owed_by(home)
 
   @bills.sum(bill => bill.owed[home])
 }
 
 // What the households owe in all adds up to the total of the bills.
 pub proof fn totals_add_up(accounts: Accounts) {
-  claim range_list(0, accounts.layout.road.homes.size).sum(home => accounts.cents_from(home))
+  claim range_list(0, accounts.layout.road.homes.size).sum(home => accounts.cents_owed_by(home))
     == accounts.total.units
 
   sum_by_rows_or_columns(
     range_list(0, accounts.layout.road.homes.size),
     accounts.bills,
     (home, bill) => (bill.owed.get(home) else 0).units,
-    home => accounts.cents_from(home),
+    home => accounts.cents_owed_by(home),
     bill => bill.repair.amount.units,
   )
 }

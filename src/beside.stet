@@ -17,7 +17,7 @@ pub type Features { by_cell: Map<Position, Feature> }
 
 pub fn Features.new(sketch: Sketch, layout: Layout) -> Features {
   var features = Features { by_cell: Map() }
-  for marker, cells in layout.stretches { features.add(cells, :line(marker)) }
+  for marker, cells in layout.lines { features.add(cells, :line(marker)) }
   for index, marker in layout.marker_of_label {
     features.add(sketch.labels[index].positions(), :marker(marker))
   }

@@ -24,7 +24,7 @@ pub fn Bill.is_shared_by(self, home: Size) -> Bool {
   @pieces.any(piece => piece.shares[home] is not none)
 }
 
-spec fn Piece.cents_from(self, home: Int) -> Int {
+spec fn Piece.cents_owed_by(self, home: Int) -> Int {
   if @shares.get(home) is some(some(share)) { share.units } else { 0 }
 }
 
@@ -73,7 +73,7 @@ spec fn Piece.is_shared_equally(self) -> Bool {
 
 spec fn Piece.ends_by_every_payers_driveway(self, road: Road) -> Bool {
   every at, home in road.homes {
-    if @cents_from(at) != 0 { @stretch.to <= road.distance(home.marker) }
+    if @cents_owed_by(at) != 0 { @stretch.to <= road.distance(home.marker) }
   }
 }
 
@@ -98,7 +98,9 @@ spec fn Bill.adds_up(self, road: Road) -> Bool {
 
 // A household owes its shares of the pieces, and nothing more.
 spec fn Bill.asks_only_for_shares(self) -> Bool {
-  every home, total in @owed { total.units == @pieces.sum(piece => piece.cents_from(home)) }
+  every home, total in @owed {
+    total.units == @pieces.sum(piece => piece.cents_owed_by(home))
+  }
 }
 
 spec fn Bill.asks_nothing_of_the_excused(self) -> Bool {
@@ -201,7 +203,7 @@ fn add_shares(edit owed: [Usd], piece: Piece) {
   require owed.size == piece.shares.size
   claim owed.sum(it => it.units) == (old owed).sum(it => it.units) + cents_in(piece.shares)
   claim every home, total in owed {
-    total.units == (old owed)[home].units + piece.cents_from(home)
+    total.units == (old owed)[home].units + piece.cents_owed_by(home)
   }
 
   for home, share in piece.shares {

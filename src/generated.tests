@@ -40,7 +40,7 @@ pub fn grow(growths: [Growth]) -> List<Spot> {
   spots
 }
 
-// Each work ends on the stretch that it's beside, and may start anywhere before that.
+// Each work ends on the line that it's beside, and may start anywhere before that.
 fn chosen_works(spots: [Spot], choices: [Choice]) -> List<Work> {
   var works = List<Work>()
   for choice in choices {
@@ -54,7 +54,7 @@ fn chosen_works(spots: [Spot], choices: [Choice]) -> List<Work> {
   works
 }
 
-// Has a work for each stretch that some home uses, so that pieces often tie for a cent.
+// Has a work for each line that some home uses, so that pieces often tie for a cent.
 fn whole_road(spots: [Spot]) -> List<Work> {
   List
     .filled_by(spots.size, at => Work {

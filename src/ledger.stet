@@ -7,14 +7,15 @@ pub type Payee = bill(Size) | home(Size)
 
 pub data Payment { from: Size, amount: Usd, to: Payee } where amount >= 0
 
-pub fn Payment.names(self, home: Size) -> Bool { @from == home or @to == :home(home) }
+pub fn Payment.involves(self, home: Size) -> Bool { @from == home or @to == :home(home) }
 
 pub data Tally { share: Usd, paid: Usd = 0, received: Usd = 0 }
 
-// `payer` is the home that's asked for what's unpaid, so that the contractor gets one check.
+// Where a bill stands with its contractor. `payer` is the home that's asked for what's unpaid, so
+// that the contractor gets one check.
 pub data Invoice { amount: Usd, unpaid: Usd, payer: Size }
 
-pub spec fn cents_from(payments: [Payment], home: Int) -> Int {
+pub spec fn cents_paid_by(payments: [Payment], home: Int) -> Int {
   payments.sum(payment => if payment.from == home { payment.amount.units } else { 0 })
 }
 
@@ -36,35 +37,35 @@ pub spec fn cents_to_bill(payments: [Payment], bill: Int) -> Int {
 
 // What a home is out of pocket.
 pub spec fn cents_out(payments: [Payment], home: Int) -> Int {
-  cents_from(payments, home) - cents_to_home(payments, home)
+  cents_paid_by(payments, home) - cents_to_home(payments, home)
 }
 
 // What's unpaid of the bills that a home is the payer of.
-pub spec fn cents_due(bills: [Invoice], home: Int) -> Int {
-  bills.sum(bill => if bill.payer == home { bill.unpaid.units } else { 0 })
+pub spec fn cents_due(invoices: [Invoice], home: Int) -> Int {
+  invoices.sum(invoice => if invoice.payer == home { invoice.unpaid.units } else { 0 })
 }
 
 pub type Ledger {
   pub readonly homes: List<Tally>,
-  pub readonly bills: List<Invoice>,
+  pub readonly invoices: List<Invoice>,
   pub readonly payments: List<Payment>,
 }
   // Each payment is counted once, for those that it names, and no bill is overpaid.
   claim every home, tally in @homes {
-    tally.paid.units == cents_from(@payments, home)
+    tally.paid.units == cents_paid_by(@payments, home)
       and tally.received.units == cents_to_home(@payments, home)
   }
-  claim every at, bill in @bills {
-    0 <= bill.unpaid.units == bill.amount.units - cents_to_bill(@payments, at)
-      and bill.payer < @homes.size
+  claim every at, invoice in @invoices {
+    0 <= invoice.unpaid.units == invoice.amount.units - cents_to_bill(@payments, at)
+      and invoice.payer < @homes.size
   }
   // The balances add up to what the contractors are still owed.
   claim @homes.sum(tally => tally.share.units + tally.received.units - tally.paid.units)
-    == @bills.sum(bill => bill.unpaid.units)
+    == @invoices.sum(invoice => invoice.unpaid.units)
   // There's room for the payments that remain.
   claim every home, tally in @homes {
     tally.share.units + tally.received.units <= Int.max_value()
-      and tally.paid.units + cents_due(@bills, home) <= Int.max_value()
+      and tally.paid.units + cents_due(@invoices, home) <= Int.max_value()
   }
 
 pub type Refusal = to_itself | above_bill(Size) | too_large
@@ -91,50 +92,52 @@ fn largest_share(shares: [Usd]) -> Size {
 // The shares and the bills are the sketch's, and each bill's payer has its largest share.
 pub spec fn Ledger.is_for(self, accounts: Accounts) -> Bool {
   @homes.size == accounts.layout.road.homes.size
-    and @bills.size == accounts.bills.size
-    and (every home, tally in @homes { tally.share.units == accounts.cents_from(home) })
+    and @invoices.size == accounts.bills.size
+    and (every home, tally in @homes { tally.share.units == accounts.cents_owed_by(home) })
     and every at, bill in accounts.bills {
-      @bills[at].amount == bill.repair.amount and is_first_largest(bill.owed, @bills[at].payer)
+      @invoices[at].amount == bill.repair.amount
+        and is_first_largest(bill.owed, @invoices[at].payer)
     }
 }
 
 pub fn Ledger.new(accounts: Accounts) -> Ledger {
   claim result.is_for(accounts) and result.payments.is_empty()
 
-  var homes = List<Tally>(), bills = List<Invoice>()
+  var homes = List<Tally>(), invoices = List<Invoice>()
   for home in 0..accounts.layout.road.homes.size {
     invariant homes.size == home
     invariant homes.sum(tally => tally.share.units + tally.received.units - tally.paid.units)
-      == range_list(0, home).sum(done => accounts.cents_from(done))
+      == range_list(0, home).sum(done => accounts.cents_owed_by(done))
 
     homes.push(Tally { share: accounts.owed_by(home) })
   }
 
   for at, bill in accounts.bills {
-    invariant bills.size == at
-    invariant bills.sum(it => it.unpaid.units)
+    invariant invoices.size == at
+    invariant invoices.sum(it => it.unpaid.units)
       == accounts.bills[..at].sum(it => it.repair.amount.units)
 
     amount = bill.repair.amount
-    bills.push(Invoice { amount, unpaid: amount, payer: largest_share(bill.owed) })
+    invoices.push(Invoice { amount, unpaid: amount, payer: largest_share(bill.owed) })
   }
 
   proof totals_add_up(accounts)
-  Ledger { homes, bills, payments: [] }
+  Ledger { homes, invoices, payments: [] }
 }
 
 // What a home will have paid once it has also paid the rest of the bills that it's the payer of.
 pub fn Ledger.paid_with_bills(self, home: Size) -> Usd {
-  claim result.units == @homes[home].paid.units + cents_due(@bills, home)
+  claim result.units == @homes[home].paid.units + cents_due(@invoices, home)
 
-  @homes[home].paid + @bills.sum(bill => if bill.payer == home { bill.unpaid } else { Usd(0) })
+  @homes[home].paid
+    + @invoices.sum(invoice => if invoice.payer == home { invoice.unpaid } else { Usd(0) })
 }
 
 // Whether every sum still fits in a Usd. This leaves room for the payments that remain, so that
 // none of those can be refused when it's recorded.
 fn Ledger.has_room_for(self, payment: Payment) -> Bool {
   match payment.to {
-    :bill(bill) => if @bills[bill].payer == payment.from { return true }
+    :bill(bill) => if @invoices[bill].payer == payment.from { return true }
     :home(home) => {
       due = @homes[home].share + @homes[home].received
       if due.checked_add(payment.amount) is none { return false }
@@ -149,11 +152,11 @@ pub spec fn Ledger.can_take(self, payment: Payment) -> Bool {
   if payment.from >= @homes.size { return false }
   cents = payment.amount.units
   can_pay =
-    @homes[payment.from].paid.units + cents_due(@bills, payment.from) + cents <= Int.max_value()
+    @homes[payment.from].paid.units + cents_due(@invoices, payment.from) + cents <= Int.max_value()
   match payment.to {
-    :bill(bill) => bill < @bills.size
-      and cents_to_bill(@payments, bill) + cents <= @bills[bill].amount.units
-      and (can_pay or @bills[bill].payer == payment.from)
+    :bill(bill) => bill < @invoices.size
+      and cents_to_bill(@payments, bill) + cents <= @invoices[bill].amount.units
+      and (can_pay or @invoices[bill].payer == payment.from)
     :home(home) => home < @homes.size
       and home != payment.from
       and can_pay
@@ -164,10 +167,10 @@ pub spec fn Ledger.can_take(self, payment: Payment) -> Bool {
 // The two differ only in their payments.
 pub spec fn Ledger.has_terms_of(self, other: Ledger) -> Bool {
   @homes.size == other.homes.size
-    and @bills.size == other.bills.size
+    and @invoices.size == other.invoices.size
     and (every home, tally in @homes { tally.share == other.homes[home].share })
-    and every at, bill in @bills {
-      bill.amount == other.bills[at].amount and bill.payer == other.bills[at].payer
+    and every at, invoice in @invoices {
+      invoice.amount == other.invoices[at].amount and invoice.payer == other.invoices[at].payer
     }
 }
 
@@ -177,7 +180,7 @@ pub fn Ledger.record(edit self, payment: Payment) {
   claim @has_terms_of(old self)
 
   match payment.to {
-    :bill(bill) => if payment.amount > @bills[bill].unpaid { fail Refusal.above_bill(bill) }
+    :bill(bill) => if payment.amount > @invoices[bill].unpaid { fail Refusal.above_bill(bill) }
     :home(home) => if home == payment.from { fail Refusal.to_itself }
   }
 
@@ -185,7 +188,7 @@ pub fn Ledger.record(edit self, payment: Payment) {
 
   @homes[payment.from].paid += payment.amount
   match payment.to {
-    :bill(bill) => @bills[bill].unpaid -= payment.amount
+    :bill(bill) => @invoices[bill].unpaid -= payment.amount
     :home(home) => @homes[home].received += payment.amount
   }
 

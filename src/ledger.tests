@@ -17,7 +17,7 @@ fn ledger_with(payments: [Payment]) -> Ledger {
 fn paid(from: Size, amount: Usd, to: Payee) -> Payment { Payment { from, amount, to } }
 
 test "a bill's payer is the first of the homes with the largest share" {
-  expect ledger_with([]).bills.map(bill => bill.payer) == [ames, cole]
+  expect ledger_with([]).invoices.map(invoice => invoice.payer) == [ames, cole]
 }
 
 test "a balance is the share, less what was paid, plus what was received" {
@@ -28,7 +28,7 @@ test "a balance is the share, less what was paid, plus what was received" {
     Tally { share: 433.33, paid: 900, received: 200 },
   ]
   expect ledger.homes.map(home => home.balance()) == [-66.66, 433.34, -266.67]
-  expect ledger.bills.map(bill => bill.unpaid) == [100.01, 0]
+  expect ledger.invoices.map(invoice => invoice.unpaid) == [100.01, 0]
 }
 
 test "a home can't pay itself" {
@@ -37,7 +37,7 @@ test "a home can't pay itself" {
 
 test "a bill can be paid to the cent, and no more" {
   first = paid(ames, 100, :bill(ditch))
-  expect ledger_with([first, paid(cole, 0.01, :bill(ditch))]).bills[ditch].unpaid == 0
+  expect ledger_with([first, paid(cole, 0.01, :bill(ditch))]).invoices[ditch].unpaid == 0
   expect ledger_with([first, paid(cole, 0.02, :bill(ditch))]) fails :above_bill(0)
   expect ledger_with([first, paid(cole, most_dollars, :bill(ditch))]) fails :above_bill(0)
 }

@@ -7,7 +7,7 @@ import ./pieces { Stretch }
 import ./road { Point, Road, way_out_goes_on, way_out_splits }
 import ./wording { Wording }
 
-// Whether the work's distances take in some of the stretch that leads up to `marker`.
+// Whether the work's distances take in some of the line that leads up to `marker`.
 fn could_be_on(wording: Wording, road: Road, marker: Size) -> Bool {
   road.distance(road.previous(marker)) < wording.to and wording.from < road.distance(marker)
 }
@@ -16,7 +16,7 @@ fn beside_two_branches() -> Mistake {
   mistake("this bracket is beside two branches; move it away from the one that it isn't for")
 }
 
-// Picks the farthest of the stretches alongside that the work is on. Each is named by the marker
+// Picks the farthest of the lines alongside that the work is on. Each is named by the marker
 // that it leads up to.
 fn pick_branch(road: Road, alongside: [Size], wording: Wording) -> Size {
   [first, ..] = alongside

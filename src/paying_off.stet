@@ -20,7 +20,7 @@ proof fn first_line(list: [Payment], ledger: Ledger) {
 
 proof fn only_one_list(a: [Payment], b: [Payment], ledger: Ledger) {
   require follows_the_rules(a, ledger) and follows_the_rules(b, ledger)
-  require every bill in 0..ledger.bills.size { cents_to_bill(a, bill) == cents_to_bill(b, bill) }
+  require every bill in 0..ledger.invoices.size { cents_to_bill(a, bill) == cents_to_bill(b, bill) }
   require every home in 0..ledger.homes.size { cents_out(a, home) == cents_out(b, home) }
   claim a == b
   decreases a.size

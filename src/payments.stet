@@ -93,7 +93,7 @@ fn refusal_text(refusal: Refusal, accounts: Accounts, ledger: Ledger) -> Text {
   match refusal {
     :to_itself => "a home can't pay itself"
     :above_bill(bill) => {
-      invoice = ledger.bills[bill]
+      invoice = ledger.invoices[bill]
       "this takes the payments for [{accounts.bills[bill].repair.name}] above its bill of "
         + "{money_text(invoice.amount)}; only {money_text(invoice.unpaid)} is left to pay"
     }

@@ -28,8 +28,8 @@ fn in_order(spots: [Spot], some_homes: [Int]) -> List<Int> {
   some_homes.sorted_by(home => (spots[home].feet, home))
 }
 
-// Whether there's a driveway or a fork between a foot of one stretch and the next foot, which may
-// be on a later stretch.
+// Whether there's a driveway or a fork between a foot of one line and the next foot, which may
+// be on a later line.
 fn has_junction(spots: [Spot], earlier: Int, later: Int) -> Bool {
   if earlier == later { return false }
   at = spots[later].parent

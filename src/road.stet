@@ -2,7 +2,7 @@
 import ./names { NameIndex }
 import ./numbers { Distance }
 
-// Markers are numbered from the entrance outward. A marker's number also stands for the stretch of
+// Markers are numbered from the entrance outward. A marker's number also stands for the line of
 // road that leads up to it.
 pub const entrance: Size = 0
 
@@ -138,7 +138,7 @@ pub spec fn Road.next_toward(self, start: Size, marker: Size) -> Size {
 }
 
 // The smallest bit of road that a sketch can name. It's the thousandth of a unit that starts at
-// `distance`, on the stretch that leads up to `marker`. Only claims use it.
+// `distance`, on the line that leads up to `marker`. Only claims use it.
 pub data Point { marker: Size, distance: Distance }
 
 pub spec fn Road.has_point(self, point: Point) -> Bool {

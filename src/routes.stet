@@ -4,8 +4,8 @@ import ./sketch { Position, Sketch }
 import ./trace { Layout }
 
 spec fn is_drawn_on_way_out(layout: Layout, start: Size, at: Position) -> Bool {
-  any marker in 1..layout.stretches.size {
-    layout.road.way_out_passes(start, marker) and layout.stretches[marker].has(at)
+  any marker in 1..layout.lines.size {
+    layout.road.way_out_passes(start, marker) and layout.lines[marker].has(at)
   }
 }
 
@@ -25,7 +25,7 @@ fn route_cells(layout: Layout, home: Size) -> Set<Position> {
           or is_drawn_on_way_out(layout, layout.road.homes[home].marker, at))
     }
 
-    cells.extend(layout.stretches[marker])
+    cells.extend(layout.lines[marker])
     marker = layout.road.previous(marker)
   }
 

@@ -2,7 +2,8 @@
 part paying_off
 
 import ./ledger {
-  Invoice, Ledger, Payee, Payment, cents_due, cents_from, cents_out, cents_to_bill, cents_to_home,
+  Invoice, Ledger, Payee, Payment, cents_due, cents_paid_by, cents_out, cents_to_bill,
+  cents_to_home,
 }
 import ./numbers { Usd }
 
@@ -13,8 +14,8 @@ pub type Settlement { pub readonly ledger: Ledger, pub readonly remaining: List<
 
 // Once the list is paid, every bill is paid in full, and each home is out exactly its share.
 spec fn settles(list: [Payment], ledger: Ledger) -> Bool {
-  (every at, bill in ledger.bills {
-    cents_to_bill(ledger.payments, at) + cents_to_bill(list, at) == bill.amount.units
+  (every at, invoice in ledger.invoices {
+    cents_to_bill(ledger.payments, at) + cents_to_bill(list, at) == invoice.amount.units
   })
     and every home, tally in ledger.homes {
       cents_out(ledger.payments, home) + cents_out(list, home) == tally.share.units
@@ -38,7 +39,7 @@ spec fn comes_before(first: Payment, second: Payment) -> Bool {
 
 spec fn may_be_listed(payment: Payment, ledger: Ledger) -> Bool {
   payment.amount > 0 and payment.from < ledger.homes.size and match payment.to {
-    :bill(bill) => bill < ledger.bills.size and payment.from == ledger.bills[bill].payer
+    :bill(bill) => bill < ledger.invoices.size and payment.from == ledger.invoices[bill].payer
     :home(home) => home < ledger.homes.size and home != payment.from
   }
 }
@@ -54,29 +55,29 @@ spec fn follows_the_rules(list: [Payment], ledger: Ledger) -> Bool {
 }
 
 fn bill_payments(ledger: Ledger) -> List<Payment> {
-  claim every at, bill in ledger.bills { cents_to_bill(result, at) == bill.unpaid.units }
-  claim every home: Int { cents_out(result, home) == cents_due(ledger.bills, home) }
+  claim every at, invoice in ledger.invoices { cents_to_bill(result, at) == invoice.unpaid.units }
+  claim every home: Int { cents_out(result, home) == cents_due(ledger.invoices, home) }
   claim follows_the_rules(result, ledger) and every payment in result {
-    payment.to is :bill(at) and payment.amount == ledger.bills[at].unpaid
+    payment.to is :bill(at) and payment.amount == ledger.invoices[at].unpaid
   }
 
   var payments = List<Payment>()
-  for at, bill in ledger.bills {
-    invariant every other, it in ledger.bills {
+  for at, invoice in ledger.invoices {
+    invariant every other, it in ledger.invoices {
       cents_to_bill(payments, other) == if other < at { it.unpaid.units } else { 0 }
     }
 
     invariant every home: Int {
-      cents_out(payments, home) == cents_due(ledger.bills[..at], home)
+      cents_out(payments, home) == cents_due(ledger.invoices[..at], home)
     }
 
     invariant follows_the_rules(payments, ledger)
     invariant every payment in payments {
-      payment.to is :bill(done) and done < at and payment.amount == ledger.bills[done].unpaid
+      payment.to is :bill(done) and done < at and payment.amount == ledger.invoices[done].unpaid
     }
 
-    if bill.unpaid > 0 {
-      payments.push(Payment { from: bill.payer, amount: bill.unpaid, to: :bill(at) })
+    if invoice.unpaid > 0 {
+      payments.push(Payment { from: invoice.payer, amount: invoice.unpaid, to: :bill(at) })
     }
   }
 
@@ -84,22 +85,22 @@ fn bill_payments(ledger: Ledger) -> List<Payment> {
 }
 
 // What's unpaid of the bills whose payers are among the first `count` homes.
-spec fn cents_due_before(bills: [Invoice], count: Int) -> Int {
-  bills.sum(bill => if bill.payer < count { bill.unpaid.units } else { 0 })
+spec fn cents_due_before(invoices: [Invoice], count: Int) -> Int {
+  invoices.sum(invoice => if invoice.payer < count { invoice.unpaid.units } else { 0 })
 }
 
 fn balances_after_bills(ledger: Ledger) -> List<Usd> {
   claim result.size == ledger.homes.size
   claim every home, tally in ledger.homes {
     result[home].units
-      == tally.share.units - cents_out(ledger.payments, home) - cents_due(ledger.bills, home)
+      == tally.share.units - cents_out(ledger.payments, home) - cents_due(ledger.invoices, home)
   }
 
   claim result.sum(balance => balance.units) == 0
 
   var balances = List<Usd>()
   for home, tally in ledger.homes {
-    invariant balances.sum(balance => balance.units) + cents_due_before(ledger.bills, home)
+    invariant balances.sum(balance => balance.units) + cents_due_before(ledger.invoices, home)
       == ledger.homes[..home].sum(it => it.share.units + it.received.units - it.paid.units)
 
     balances.push(tally.share + tally.received - ledger.paid_with_bills(home))

@@ -30,9 +30,9 @@ fn payments_section(accounts: Accounts, settlement: Settlement, home: Size) -> T
   ledger = settlement.ledger
   [
     "Your share is {money_text(ledger.homes[home].share)} in all.\n",
-    payment_lines(accounts, ledger.payments.filter(payment => payment.names(home)), "paid"),
+    payment_lines(accounts, ledger.payments.filter(payment => payment.involves(home)), "paid"),
     balance_line(ledger.homes[home].balance()),
-    payment_lines(accounts, settlement.remaining.filter(payment => payment.names(home)), "pays"),
+    payment_lines(accounts, settlement.remaining.filter(payment => payment.involves(home)), "pays"),
   ].join("")
 }
 

@@ -8,7 +8,7 @@ import ./sketch { Position, Problem, Sketch, problem }
 // The road, and where each part of it is drawn.
 pub data Layout {
   road: Road,
-  stretches: List<List<Position>>,   // For each marker, the cells of the line that leads up to it.
+  lines: List<List<Position>>,       // For each marker, the cells of the line that leads up to it.
   driveways: List<Line>,             // One for each home.
   marker_of_label: Map<Size, Size>,  // By the index of the marker's label.
 }
@@ -73,7 +73,7 @@ fn find_links(sketch: Sketch, origin: Size) -> List<Link> {
 }
 
 // Adds the marker that a line leads to, and returns its number.
-fn Layout.add_stretch(edit self, sketch: Sketch, previous: Size, line: Line) -> Size {
+fn Layout.add_marker(edit self, sketch: Sketch, previous: Size, line: Line) -> Size {
   // It goes on the road just as it's written, so one that decreases can't be mended or skipped.
   claim if succeeds {
     sketch.labels[line.end].meaning == :marker(@road.distance(result))
@@ -82,7 +82,7 @@ fn Layout.add_stretch(edit self, sketch: Sketch, previous: Size, line: Line) -> 
   }
 
   end = sketch.labels[line.end]
-  :marker(distance) = end.meaning else panic("a stretch leads to a marker")
+  :marker(distance) = end.meaning else panic("a line of road leads to a marker")
 
   // This also keeps ".5" from being read as a dot of road and then the distance 5.
   for at in line.cells {
@@ -99,7 +99,7 @@ fn Layout.add_stretch(edit self, sketch: Sketch, previous: Size, line: Line) -> 
     )
   }
 
-  @stretches.push(line.cells)
+  @lines.push(line.cells)
   marker
 }
 
@@ -126,7 +126,7 @@ fn Layout.add_homes(edit self, sketch: Sketch, take driveways: List<Driveway>) {
 
 pub fn trace_road(sketch: Sketch) -> Layout {
   origin = find_entrance(sketch)
-  var layout = Layout { road: Road(), stretches: [[]], driveways: [], marker_of_label: Map() }
+  var layout = Layout { road: Road(), lines: [[]], driveways: [], marker_of_label: Map() }
   var driveways = List<Driveway>()
   layout.marker_of_label[origin] = entrance
   for link in find_links(sketch, origin) {
@@ -135,7 +135,7 @@ pub fn trace_road(sketch: Sketch) -> Layout {
     if sketch.labels[link.line.end].meaning is :home(name) {
       driveways.push(Driveway { name, marker, line: link.line })
     } else {
-      added = layout.add_stretch(sketch, marker, link.line)
+      added = layout.add_marker(sketch, marker, link.line)
       layout.marker_of_label[link.line.end] = added
     }
   }
