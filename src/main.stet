@@ -6,6 +6,7 @@ import cli
 import io
 import ./accounts { Accounts, read_accounts }
 import ./payments { read_ledger }
+import ./road { Road }
 import ./settlement { Settlement, settle }
 import ./sketch { Problem, plain_lines }
 import ./statements { statement }
@@ -28,30 +29,25 @@ Options is cli.Cli {
   sketch as "SKETCH", home as "--home NAME", payments as "--payments FILE"
 }
 
-fn stop(exit_code: u8, message: Str) -> u8 {
-  io.print_error("{program}: {message}")
-  exit_code
+// Why the command ends early.
+data Stop { exit_code: u8, message: Text }
+
+fn refused(message: Str) -> Stop { Stop { exit_code: 1, message } }
+fn unusable(message: Str) -> Stop { Stop { exit_code: 2, message } }
+
+// All that goes to standard output goes through here.
+fn print_output(fill: fn(fn([u8]) fails io.Error) fails io.Error) {
+  io.with_stdout(print => fill(print)) catch e {
+    fail Stop { exit_code: 3, message: "the output is incomplete: {e}" }
+  }
 }
 
-// Shows the line that the problem is on, and points at its place.
-fn explain(problem: Problem, text: Str) -> Text {
-  at = problem.at else return problem.message
-  "{at.text()}: {problem.message}\n  {plain_lines(text)[at.row]}\n  {" ".repeat(at.column)}^"
-}
-
-// All that goes to standard output goes through here. Returns the exit code.
-fn print_output(fill: fn(fn([u8]) fails io.Error) fails io.Error) -> u8 {
-  io.with_stdout(print => fill(print)) catch e { return stop(3, "the output is incomplete: {e}") }
-
-  0
-}
-
-fn print_help(lines: [LogLine]) -> u8 {
+fn print_help(lines: [LogLine]) {
   print_output(print => for line in lines { print("{line.unquoted()}\n") })
 }
 
 // Each statement repeats the sketch, so they're printed one at a time and not gathered in memory.
-fn print_report(accounts: Accounts, only_home: Size?, settlement: Settlement?) -> u8 {
+fn print_report(accounts: Accounts, only_home: Size?, settlement: Settlement?) {
   print_output(print => {
     if only_home is some(home) { return print(statement(accounts, home, settlement)) }
     print(summary(accounts, settlement))
@@ -61,41 +57,72 @@ fn print_report(accounts: Accounts, only_home: Size?, settlement: Settlement?) -
   })
 }
 
-fn main() -> u8 {
+fn check_options(options: Options) {
+  payments = options.payments else return
+
+  // Only the last of two files would be read, and the other's payments would be lost.
+  _ = cli.read<Options>(program, reject_repeats: true)
+  if payments.path() is none and options.sketch.path() is none {
+    fail unusable("the sketch and the payments can't both come from standard input")
+  }
+}
+
+fn read_file(file: cli.FileOrDash) -> List<u8> {
+  io.reader_or_stdin(file.path()).read_all() catch e { fail unusable("{e}") }
+}
+
+// Shows the line that the problem is on, and points at its place.
+fn explain(problem: Problem, text: Str) -> Text {
+  at = problem.at else return problem.message
+  "{at.text()}: {problem.message}\n  {plain_lines(text)[at.row]}\n  {" ".repeat(at.column)}^"
+}
+
+fn load_accounts(sketch: cli.FileOrDash) -> Accounts {
+  bytes = read_file(sketch)
+  text = bytes.utf8() else fail refused("the sketch has to be saved as plain text, in UTF-8")
+  read_accounts(text) catch problem { fail refused(explain(problem, text)) }
+}
+
+fn settle_up(payments: cli.FileOrDash, accounts: Accounts) -> Settlement {
+  bytes = read_file(payments)
+  ledger = read_ledger(bytes, accounts) catch e {
+    fail refused("payments line {e.number}: {e.message}")
+  }
+
+  settle(ledger)
+}
+
+fn chosen_home(name: Str, road: Road) -> Size {
+  road.homes_by_name().find(name) else {
+    choices = road.homes.map(home => home.name).join(", ")
+    fail unusable("no home is called {name}; there's {choices}")
+  }
+}
+
+// Problems are reported in the order of these steps.
+fn run() {
   options = cli.read<Options>(program, prints_help: false) catch e {
-    return if e.reason is :help { print_help(e.help) } else { cli.report(e) }
+    if e.reason is not :help { fail e }
+    return print_help(e.help)
   }
 
-  if options.payments is some(file) {
-    // Only the last of two files would be read, and the other's payments would be lost.
-    _ = cli.read<Options>(program, reject_repeats: true) catch e { return cli.report(e) }
-    if file.path() is none and options.sketch.path() is none {
-      return stop(2, "the sketch and the payments can't both come from standard input")
-    }
-  }
-
-  bytes = io.reader_or_stdin(options.sketch.path()).read_all() catch e { return stop(2, "{e}") }
-  text = bytes.utf8() else return stop(1, "the sketch has to be saved as plain text, in UTF-8")
-  accounts = read_accounts(text) catch problem { return stop(1, explain(problem, text)) }
-
-  var settlement: Settlement? = none
-  if options.payments is some(file) {
-    lines = io.reader_or_stdin(file.path()).read_all() catch e { return stop(2, "{e}") }
-    ledger = read_ledger(lines, accounts) catch e {
-      return stop(1, "payments line {e.number}: {e.message}")
-    }
-
-    settlement = settle(ledger)
-  }
-
-  var only_home: Size? = none
-  if options.home is some(name) {
-    homes = accounts.layout.road.homes
-    only_home = accounts.layout.road.homes_by_name().find(name)
-    if only_home is none {
-      return stop(2, "no home is called {name}; there's {homes.map(home => home.name).join(", ")}")
-    }
-  }
-
+  check_options(options)
+  accounts = load_accounts(options.sketch)
+  settlement = options.payments.map(file => settle_up(file, accounts))
+  only_home = options.home.map(name => chosen_home(name, accounts.layout.road))
   print_report(accounts, only_home, settlement)
+}
+
+fn main() -> u8 {
+  run() catch failure {
+    match failure {
+      cli.Error(e) => return cli.report(e)
+      Stop(stop) => {
+        io.print_error("{program}: {stop.message}")
+        return stop.exit_code
+      }
+    }
+  }
+
+  0
 }
