@@ -1,10 +1,10 @@
 // A household's statement: what it owes for each piece of each repair, and its route.
 import ./accounts { Accounts }
 import ./bills { Bill }
+import ./formatting { heading, indented_table, payment_lines, piece_cells, piece_titles }
 import ./numbers { Usd, distance_text, money_text }
 import ./routes { highlighted }
 import ./settlement { Settlement }
-import ./summary { heading, indented_table, payment_lines, piece_cells, piece_titles }
 
 fn bill_section(bill: Bill, home: Size) -> Text {
   title = "{bill.repair.name}, a bill of {money_text(bill.repair.amount)}"

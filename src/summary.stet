@@ -1,31 +1,12 @@
 // The overview for the whole road: how each bill is cut and shared, and what each home owes.
-import unicode
 import ./accounts { Accounts }
 import ./bills { Bill, Piece }
-import ./ledger { Payment }
-import ./numbers { Usd, distance_text, money_text }
+import ./formatting { heading, indented_table, payment_lines, piece_cells, piece_titles }
+import ./numbers { money_text }
 import ./road { Road }
 import ./settlement { Settlement }
 
 const most_names_listed = 5
-
-pub fn heading(title: Str) -> Text { "{title}\n{"=".repeat(unicode.display_width(title))}\n" }
-
-pub fn indented_table(rows: [List<Text>], alignments: [unicode.Align]) -> Text {
-  unicode.format_table(rows, alignments).lines().map(line => "  {line}\n").join("")
-}
-
-pub const piece_titles: List<Text> = ["From", "To", "Length", "Cost"]
-
-pub fn piece_cells(piece: Piece) -> List<Text> {
-  stretch = piece.stretch
-  [
-    distance_text(stretch.from),
-    distance_text(stretch.to),
-    distance_text(stretch.length()),
-    money_text(piece.cost),
-  ]
-}
 
 // The names also tell apart two pieces that are at the same distances on different branches.
 fn user_names(road: Road, piece: Piece) -> Text {
@@ -64,22 +45,6 @@ fn totals(accounts: Accounts) -> Text {
   }
 
   heading("All repairs: {money_text(accounts.total)}") + indented_table(rows, [:left, :right])
-}
-
-// With "paid" as the verb, each line can be copied into a file of payments.
-pub fn payment_lines(accounts: Accounts, payments: [Payment], verb: Str) -> Text {
-  homes = accounts.layout.road.homes
-  var lines = ""
-  for payment in payments {
-    payee = match payment.to {
-      :bill(bill) => "for [{accounts.bills[bill].repair.name}]"
-      :home(home) => "to ({homes[home].name})"
-    }
-
-    lines.add("  ({homes[payment.from].name}) {verb} {money_text(payment.amount)} {payee}\n")
-  }
-
-  lines
 }
 
 fn settling_up(accounts: Accounts, settlement: Settlement) -> Text {
