@@ -2,10 +2,10 @@
 import unicode
 import ./bills { Bill, Repair, Unused, divide }
 import ./brackets { Bracket, check_first_distances, read_brackets }
-import ./numbers { Usd, distance_text }
+import ./numbers { Usd, span_text }
 import ./pieces { times_covered }
 import ./road { Point, Road }
-import ./sketch { Sketch, problem, read_sketch }
+import ./sketch { Problem, Sketch, problem, read_sketch }
 import ./trace { Layout, trace_road }
 
 // `total` is the sum of the bills. It fits in a Usd, so any household's sum does too.
@@ -124,6 +124,21 @@ fn check_no_overlap(road: Road, group: [Bracket]) {
   }
 }
 
+fn nobody_to_charge(road: Road, group: [Bracket], unused: Unused) -> Problem {
+  bracket = group.first_where(it => it.stretch.overlaps(unused.stretch, road))
+    else panic("a piece is part of one of its repair's brackets")
+  ending = match unused.reason {
+    :no_home_beyond => ""
+    :all_excused => "; every home beyond it is excused, and so doesn't count"
+  }
+
+  problem(
+    bracket.at,
+    "no home's way out crosses {span_text(unused.stretch.from, unused.stretch.to)}, "
+      + "so nobody can be charged for that part of {bracket.name}{ending}",
+  )
+}
+
 fn bill_for(road: Road, group: [Bracket]) -> Bill {
   claim if succeeds { result.is_fair(road) and result.charges_no_road_twice(road) }
   claim if succeeds {
@@ -141,21 +156,7 @@ fn bill_for(road: Road, group: [Bracket]) -> Bill {
   stretches = group.map(bracket => bracket.stretch)
   excused = group.flat_map(bracket => bracket.excused)
   repair = Repair { name: group[0].name, amount: amount_of(group), stretches, excused }
-  divide(road, repair) catch Unused { stretch } {
-    bracket = group.first_where(it => it.stretch.overlaps(stretch, road))
-      else panic("a piece is part of one of its repair's brackets")
-    has_excused_homes = road.homes_beyond(stretch.toward).has(true)
-    fail problem(
-      bracket.at,
-      "no home's way out crosses {distance_text(stretch.from)}-{distance_text(stretch.to)}, "
-        + "so nobody can be charged for that part of {bracket.name}"
-        + if has_excused_homes {
-          "; every home beyond it is excused, and so doesn't count"
-        } else {
-          ""
-        },
-    )
-  }
+  divide(road, repair) catch unused { fail nobody_to_charge(road, group, unused) }
 }
 
 fn charge(take sketch: Sketch, take layout: Layout, brackets: [Bracket]) -> Accounts {

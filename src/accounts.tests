@@ -1,4 +1,5 @@
 import ./helpers { accounts_for, problem_text, totals }
+import ./numbers { distance_text }
 
 // Writes a bracket beside each branch of a fork. Returns what Ames, Chen and Diaz owe for each
 // bill, or else the problem.

@@ -15,8 +15,10 @@ pub data Piece { stretch: Stretch, cost: Usd, shares: List<Usd?> }
 // `owed` has what each of the road's homes pays for the whole repair.
 pub data Bill { repair: Repair, pieces: List<Piece>, owed: List<Usd> }
 
-// Part of a repair that nobody can be asked to pay for, since any home beyond it is excused.
-pub data Unused { stretch: Stretch }
+// Part of a repair that nobody can be asked to pay for.
+pub data Unused { stretch: Stretch, reason: UnusedReason }
+
+pub type UnusedReason = no_home_beyond | all_excused
 
 pub fn Piece.user_count(self) -> Size { @shares.count(share => share is not none) }
 
@@ -169,6 +171,7 @@ fn share_piece(
   }
 
   var is_user = road.homes_beyond(stretch.toward)
+  if not is_user.has(true) { fail Unused { stretch, reason: :no_home_beyond } }
   for at, away in excused {
     invariant every home, uses_piece in is_user {
       uses_piece == uses_stretch(road, home, stretch, excused[..at])
@@ -177,7 +180,7 @@ fn share_piece(
     is_user[away] = false
   }
 
-  if not is_user.has(true) { fail Unused { stretch } }
+  if not is_user.has(true) { fail Unused { stretch, reason: :all_excused } }
   prove every home in road.homes {
     if road.way_out_passes(home.marker, stretch.toward) { stretch.to <= road.distance(home.marker) }
   } by {
@@ -216,7 +219,7 @@ pub fn divide(road: Road, repair: Repair) -> Bill {
   claim if succeeds { result.repair == repair and result.is_fair(road) }
 
   // A repair is only refused if no home uses some part of it.
-  claim if fails Unused { stretch } {
+  claim if fails Unused { stretch, .. } {
     repair.includes(stretch, road)
       and not any home in 0..road.homes.size { uses_stretch(road, home, stretch, repair.excused) }
   }

@@ -43,6 +43,7 @@ test "work that no home lies beyond can't be divided" {
   end = road.add_marker(4, 700)
   expect divide(road, repair(100, [stretch(500, 650, end)])) fails Unused {
     stretch: Stretch { from: 600, to: 650, .. },
+    reason: :no_home_beyond,
   }
 }
 
@@ -63,5 +64,6 @@ test "excusing a home twice, or one that has no share, moves no money" {
 test "work that only excused homes lie beyond can't be divided" {
   expect divide(forked_road(), repair(600, [stretch(0, 600, 4)], excused: [2])) fails Unused {
     stretch: Stretch { from: 300, to: 600, .. },
+    reason: :all_excused,
   }
 }

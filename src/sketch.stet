@@ -30,11 +30,7 @@ pub data Label { at: Position, text: Text, width: Size, meaning: Meaning }
 // Each cell that a label covers holds the label's index.
 pub type Cell = blank | stroke(Stroke) | corner | label(Size)
 
-pub type Sketch {
-  pub readonly lines: List<Text>,
-  pub readonly rows: List<List<Cell>>,
-  pub readonly labels: List<Label>,
-}
+pub type Sketch { pub readonly rows: List<List<Cell>>, pub readonly labels: List<Label> }
 
 // The grid is blank beyond its edges.
 pub fn Sketch.cell(self, at: Position) -> Cell {
@@ -128,7 +124,7 @@ fn drawn_cell(byte: u8) -> Cell? {
   :stroke(try Stroke.all.first_where(stroke => stroke.symbol == byte))
 }
 
-fn Sketch.add_line(edit self, line: Str) {
+fn Sketch.add_row(edit self, line: Str) {
   row = @rows.size
   if line.has('\t') {
     fail Problem { at: none, message: "line {row + 1} has a tab; line things up with spaces" }
@@ -155,7 +151,6 @@ fn Sketch.add_line(edit self, line: Str) {
     offset += token.size
   }
 
-  @lines.push(line)
   @rows.push(cells)
 }
 
@@ -168,7 +163,7 @@ pub fn plain_lines(text: Str) -> List<Text> {
 }
 
 pub fn read_sketch(text: Str) -> Sketch {
-  var sketch = Sketch { lines: [], rows: [], labels: [] }
-  for line in plain_lines(text) { sketch.add_line(line) }
+  var sketch = Sketch { rows: [], labels: [] }
+  for line in plain_lines(text) { sketch.add_row(line) }
   sketch
 }

@@ -39,7 +39,9 @@ test "columns are counted as they look on the screen" {
 }
 
 test "what editors add unseen is ignored" {
-  expect read_sketch("\u{feff}1\u{a0}2 \r\n3\r\n").lines == ["1 2", "3"]
+  saved = "\u{feff}1\u{a0}2 \r\n3\r\n"
+  expect plain_lines(saved) == ["1 2", "3"]
+  expect read_sketch(saved) == read_sketch("1 2\n3")
 }
 
 test "what can't be read is refused, with its place" {
