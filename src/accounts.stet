@@ -3,7 +3,6 @@ import unicode
 import ./bills { Bill, Repair, Unused, divide }
 import ./brackets { Bracket, check_first_distances, read_brackets }
 import ./numbers { Usd, span_text }
-import ./pieces { times_covered }
 import ./road { Point, Road }
 import ./sketch { Problem, Sketch, problem, read_sketch }
 import ./trace { Layout, trace_road }

@@ -1,10 +1,7 @@
 // Works out who still has to pay whom.
 part paying_off
 
-import ./ledger {
-  Invoice, Ledger, Payee, Payment, cents_due, cents_paid_by, cents_out, cents_to_bill,
-  cents_to_home,
-}
+import ./ledger { Invoice, Ledger, Payment, cents_due, cents_out, cents_to_bill }
 import ./numbers { Usd }
 
 // The payments that were made, and the list of those that remain.

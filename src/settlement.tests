@@ -1,4 +1,5 @@
 import ./accounts { read_accounts }
+import ./ledger { Payee }
 import ./payments { read_ledger }
 
 const alder_lane: [u8] = embed "../examples/alder-lane.txt"
