@@ -170,17 +170,17 @@ fn share_piece(
     result.is_shared_by_each_points_drivers(road, excused)
   }
 
-  var is_user = road.homes_beyond(stretch.toward)
-  if not is_user.has(true) { fail Unused { stretch, reason: :no_home_beyond } }
+  var is_user = road.homes_beyond(stretch.toward), reason = UnusedReason.no_home_beyond
   for at, away in excused {
     invariant every home, uses_piece in is_user {
       uses_piece == uses_stretch(road, home, stretch, excused[..at])
     }
 
+    if is_user[away] { reason = :all_excused }
     is_user[away] = false
   }
 
-  if not is_user.has(true) { fail Unused { stretch, reason: :all_excused } }
+  if not is_user.has(true) { fail Unused { stretch, reason } }
   prove every home in road.homes {
     if road.way_out_passes(home.marker, stretch.toward) { stretch.to <= road.distance(home.marker) }
   } by {
