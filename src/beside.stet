@@ -12,32 +12,32 @@ pub data Beside {
 
 type Feature = line(Size) | marker(Size) | driveway(Size) | name(Size)
 
-// What's drawn in each cell of the road and its homes. No two features share a cell.
-pub type Features { by_cell: Map<Position, Feature> }
+// What each part of the drawing is. A label goes by its index, and a line by each of its cells.
+pub type Features { by_label: Map<Size, Feature>, by_cell: Map<Position, Feature> }
 
-pub fn Features.new(sketch: Sketch, layout: Layout) -> Features {
-  var features = Features { by_cell: Map() }
-  for marker, cells in layout.lines { features.add(cells, :line(marker)) }
-  for index, marker in layout.marker_of_label {
-    features.add(sketch.labels[index].positions(), :marker(marker))
+pub fn Features.new(layout: Layout) -> Features {
+  var by_label = Map<Size, Feature>(), by_cell = Map<Position, Feature>()
+  for label, marker in layout.marker_of_label { by_label[label] = :marker(marker) }
+  for marker, cells in layout.lines {
+    for at in cells { by_cell[at] = :line(marker) }
   }
 
   for home, driveway in layout.driveways {
-    features.add(driveway.cells, :driveway(home))
-    features.add(sketch.labels[driveway.end].positions(), :name(home))
+    by_label[driveway.end] = :name(home)
+    for at in driveway.cells { by_cell[at] = :driveway(home) }
   }
 
-  features
+  Features { by_label, by_cell }
 }
 
-fn Features.add(edit self, cells: [Position], feature: Feature) {
-  for at in cells { @by_cell[at] = feature }
+fn Features.drawn_at(self, sketch: Sketch, at: Position) -> Feature? {
+  if sketch.cell(at) is :label(index) { @by_label.get(index) } else { @by_cell.get(at) }
 }
 
 pub fn Features.beside(self, sketch: Sketch, bracket: Label) -> Beside {
   var beside = Beside {}
   for at in cells_alongside(sketch, bracket) {
-    feature = @by_cell.get(at) else continue
+    feature = @drawn_at(sketch, at) else continue
     match feature {
       :line(marker) => beside.lines.push(marker)
       :marker(marker) => beside.markers.push(marker)

@@ -34,7 +34,7 @@ pub fn read_brackets(sketch: Sketch, layout: Layout) -> List<Bracket> {
     result.size == sketch.labels.count(label => label.meaning is :bracket(_))
   }
 
-  features = Features(sketch, layout)
+  features = Features(layout)
   homes = layout.road.homes_by_name()
   var brackets = List<Bracket>()
   for label in sketch.labels {
