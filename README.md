@@ -279,8 +279,8 @@ Any one line is accepted as the next payment, and then leaves the list with the 
 ### Proved of one step alone, and not of the whole command
 
 A marker is added to the road at its own distance, and is refused just when that's less than the one
-before it. A stretch is cut only at driveways and forks. The route that's picked for a home is its
-driveway and its way out, and nothing else.
+before it. A bracket's stretch is cut only at driveways and forks. The route that's picked for a home
+is its driveway and its way out, and nothing else.
 
 A bracket is refused if any line, marker or home that was found beside it is on another branch. It's
 refused for a home just when that home is on another branch, or the bracket is beside its driveway and
@@ -297,8 +297,9 @@ deciding which brackets make one bill, and telling a payment from a note. So is 
 file is accepted, that a sketch with two readings is refused, which line a refusal names, and that a
 line of the list reads back as the same payment.
 
-All that's printed is only tested, including the highlighted route. So is who gets a leftover cent,
-that the way a road is drawn never moves one, and that excusing a home never moves one between pieces.
+All that's printed is only tested, including the highlighted route. So is the order of the homes and of
+the bills, who gets a leftover cent, that the way a road is drawn never moves one, and that excusing a
+home never moves one between pieces.
 
 Besides examples, the tests compare the reports for random roads with two independent models. Those
 roads have at most ten markers with one home at each, three bills with three excused homes each, and
